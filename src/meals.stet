@@ -1,0 +1,123 @@
+// What people cook, and what they need for it.
+import ./goods { Good }
+
+// An ingredient. `substitutes` are in order of preference.
+pub data Need { first_choice: Good, substitutes: List<Good>, is_essential: Bool }
+
+pub table Meal   | title: Str {
+  spaghetti      | "spaghetti"
+  tacos          | "tacos"
+  stir_fry       | "a stir-fry"
+  curry          | "a curry"
+  omelets        | "omelets"
+  grilled_cheese | "grilled cheese"
+  mapo_tofu      | "mapo tofu"
+  shakshuka      | "shakshuka"
+  quesadillas    | "quesadillas"
+  greek_salad    | "a Greek salad"
+  burgers        | "burgers"
+  chili          | "chili"
+  baked_potatoes | "baked potatoes"
+  stew           | "a stew"
+  noodle_soup    | "noodle soup"
+}
+
+fn essential(first_choice: Good, substitutes: [Good] = []) -> Need {
+  Need { first_choice, substitutes: copy substitutes, is_essential: true }
+}
+
+fn extra(first_choice: Good, substitutes: [Good] = []) -> Need {
+  Need { first_choice, substitutes: copy substitutes, is_essential: false }
+}
+
+// No good appears twice in a recipe, even as a substitute, so two of its needs never compete for
+// the last item on a shelf.
+pub fn Meal.recipe(self) -> List<Need> {
+  match self {
+    :spaghetti => [
+      essential(:pasta, [:noodles]),
+      essential(:tomatoes, [:ketchup]),
+      extra(:beef, [:beans]),
+      extra(:onions),
+    ]
+    :tacos => [
+      essential(:tortillas, [:bread]),
+      essential(:beef, [:chicken, :beans]),
+      extra(:tomatoes, [:ketchup]),
+      extra(:cheddar, [:feta]),
+    ]
+    :stir_fry => [
+      essential(:noodles, [:pasta, :rice]),
+      essential(:tofu, [:chicken, :eggs]),
+      extra(:spinach, [:cabbage]),
+      extra(:onions),
+    ]
+    :curry => [
+      essential(:rice, [:potatoes]),
+      essential(:chicken, [:tofu, :beans]),
+      essential(:onions),
+      extra(:spinach, [:cabbage]),
+    ]
+    :omelets => [
+      essential(:eggs),
+      essential(:butter, [:margarine]),
+      extra(:feta, [:cheddar]),
+      extra(:spinach),
+    ]
+    :grilled_cheese => [
+      essential(:bread, [:tortillas]),
+      essential(:cheddar),
+      essential(:butter, [:margarine]),
+    ]
+    :mapo_tofu => [essential(:tofu), essential(:rice, [:noodles]), extra(:beef), extra(:onions)]
+    :shakshuka => [
+      essential(:eggs),
+      essential(:tomatoes, [:ketchup]),
+      extra(:feta, [:cheddar]),
+      extra(:bread, [:tortillas]),
+    ]
+    :quesadillas => [
+      essential(:tortillas),
+      essential(:cheddar, [:feta]),
+      extra(:chicken, [:beans]),
+      extra(:spinach, [:cabbage]),
+    ]
+    :greek_salad => [
+      essential(:tomatoes),
+      essential(:feta, [:cheddar]),
+      extra(:spinach, [:cabbage]),
+      extra(:onions),
+    ]
+    :burgers => [essential(:beef, [:beans]), essential(:bread), extra(:ketchup), extra(:cheddar)]
+    :chili => [
+      essential(:beans),
+      essential(:tomatoes, [:ketchup]),
+      extra(:tortillas, [:rice, :bread]),
+      extra(:onions),
+    ]
+    :baked_potatoes => [
+      essential(:potatoes),
+      essential(:butter, [:margarine]),
+      extra(:cheddar),
+      extra(:beans),
+    ]
+    :stew => [
+      essential(:beef, [:chicken]),
+      essential(:potatoes),
+      essential(:onions),
+      extra(:cabbage),
+    ]
+    :noodle_soup => [
+      essential(:chicken, [:tofu]),
+      essential(:noodles, [:pasta, :rice]),
+      extra(:onions),
+    ]
+  }
+}
+
+test "a recipe has an essential ingredient, and names no good twice" {
+  recipe = each(Meal.all).recipe()
+  named = recipe.flat_map(need => [need.first_choice] + need.substitutes)
+  expect Set.of(named).size == named.size
+  expect recipe.any(need => need.is_essential)
+}

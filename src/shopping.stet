@@ -1,0 +1,69 @@
+// How a household shops for one meal.
+import ./goods { Good }
+import ./meals { Need }
+import ./stock { Stock }
+
+// What became of one ingredient. `bought` is none if they did without.
+pub data Pick { wanted: Good, bought: Good? }
+
+pub type Outcome = cooked(picks: List<Pick>) | abandoned(missing: List<Good>)
+
+pub spec fn Outcome.count_bought(self, good: Good) -> Int {
+  match self {
+    :cooked(picks) => picks.count(pick => pick.bought == good)
+    :abandoned(_) => 0
+  }
+}
+
+spec fn can_be_met(need: Need, stock: Stock) -> Bool {
+  stock.has(need.first_choice) or any good in need.substitutes { stock.has(good) }
+}
+
+spec fn is_fair_pick(pick: Pick, need: Need, stock: Stock) -> Bool {
+  pick.wanted == need.first_choice and match pick.bought {
+    none => not can_be_met(need, stock)
+    some(good) if good == need.first_choice => stock.has(good)
+    some(good) =>
+      stock.has(good) and not stock.has(need.first_choice) and need.substitutes.has(good)
+  }
+}
+
+fn choose(need: Need, stock: Stock) -> Good? {
+  if stock.has(need.first_choice) { return need.first_choice }
+  need.substitutes.first_where(good => stock.has(good))
+}
+
+// Looks over the shelves for the whole meal, before anything is taken from them.
+fn decide(needs: [Need], stock: Stock) -> Outcome {
+  missing = needs.filter(need => need.is_essential and choose(need, stock) is none)
+  if not missing.is_empty() { return :abandoned(missing.map(need => need.first_choice)) }
+  :cooked(needs.map(need => Pick { wanted: need.first_choice, bought: choose(need, stock) }))
+}
+
+// No good may appear in two of the needs.
+pub fn shop_for(needs: [Need], edit stock: Stock) -> Outcome {
+  // A meal is abandoned exactly when something essential can't be had, and then nothing is bought.
+  claim (result is :abandoned(_))
+    == any need in needs { need.is_essential and not can_be_met(need, old stock) }
+  claim if result is :abandoned(_) { identical(stock, old stock) }
+
+  // They substitute only when their first choice is unavailable, and only with what they accept.
+  claim if result is :cooked(picks) {
+    picks.size == needs.size
+      and every at, pick in picks { is_fair_pick(pick, needs[at], old stock) }
+  }
+
+  // The register rings up exactly what they picked.
+  claim every good: Good {
+    stock.bin(good).sold == (old stock).bin(good).sold + result.count_bought(good)
+  }
+
+  outcome = decide(needs, stock)
+  if outcome is :cooked(picks) {
+    for pick in picks {
+      if pick.bought is some(good) { stock.sell(good) }
+    }
+  }
+
+  outcome
+}
