@@ -1,25 +1,27 @@
 // What people cook, and what they need for it.
+import ./calendar { Season }
 import ./goods { Good }
 
 // An ingredient. `substitutes` are in order of preference.
 pub data Need { first_choice: Good, substitutes: List<Good>, is_essential: Bool }
 
-pub table Meal   | title: Str {
-  spaghetti      | "spaghetti"
-  tacos          | "tacos"
-  stir_fry       | "a stir-fry"
-  curry          | "a curry"
-  omelets        | "omelets"
-  grilled_cheese | "grilled cheese"
-  mapo_tofu      | "mapo tofu"
-  shakshuka      | "shakshuka"
-  quesadillas    | "quesadillas"
-  greek_salad    | "a Greek salad"
-  burgers        | "burgers"
-  chili          | "chili"
-  baked_potatoes | "baked potatoes"
-  stew           | "a stew"
-  noodle_soup    | "noodle soup"
+// A meal with no season is cooked all year round.
+pub table Meal   | title: Str       | season: Season? {
+  spaghetti      | "spaghetti"      | none
+  tacos          | "tacos"          | none
+  stir_fry       | "a stir-fry"     | none
+  curry          | "a curry"        | none
+  omelets        | "omelets"        | none
+  grilled_cheese | "grilled cheese" | none
+  mapo_tofu      | "mapo tofu"      | none
+  shakshuka      | "shakshuka"      | :spring
+  quesadillas    | "quesadillas"    | :spring
+  greek_salad    | "a Greek salad"  | :summer
+  burgers        | "burgers"        | :summer
+  chili          | "chili"          | :autumn
+  baked_potatoes | "baked potatoes" | :autumn
+  stew           | "a stew"         | :winter
+  noodle_soup    | "noodle soup"    | :winter
 }
 
 fn essential(first_choice: Good, substitutes: [Good] = []) -> Need {
