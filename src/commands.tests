@@ -1,0 +1,28 @@
+fn complaint(line: Str) -> Text {
+  _ = parse(line) catch mistake { return mistake.message }
+  "no complaint"
+}
+
+test "case, commas and spacing don't matter, and a good can be shortened" {
+  expect parse("  ORDER Eggs 6,\ttof 0 ") == :order([(:eggs, 6), (:tofu, 0)])
+  expect parse("shelf marg 0 butter 96") == :share_shelf([(:margarine, 0), (:butter, 96)])
+  expect parse(" ") is none
+}
+
+test "every good can be named in full" {
+  good = each(Good.all)
+  expect parse("order {good.name} 1") == :order([(good, 1)])
+}
+
+test "a mistake is explained" {
+  expect complaint("dance") == "That isn't a command. Type help to see them."
+  expect complaint("order kale 1") == `The wholesaler has no "kale". Type shelf to see the goods.`
+  expect complaint("order be 1") == "Do you mean beef or beans?"
+  expect complaint("order eggs 1 egg 2") == "You named eggs twice."
+  expect complaint("shelf eggs 97") == "The whole shelf is only 96 inches long."
+}
+
+test "an amount is a whole number" {
+  amount = each("", "-1", "1.5", "six", "99999999999999999999")
+  expect complaint("order eggs {amount}") == `Put a whole number after eggs, as in "eggs 4".`
+}
