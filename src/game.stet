@@ -1,0 +1,82 @@
+// One year in the shop: takes each line that the player types, and returns the reply.
+import ./calendar { season_of, weeks_in_year }
+import ./commands { Command, Mistake }
+import ./plan { Plan, Refusal }
+import ./shelf_view
+import ./shop { Shop }
+
+const help = """
+    shelf                   look over the shelf, the prices and your orders
+    shelf tofu 3 pasta 4    give goods so many inches of shelf
+    order tofu 6 pasta 0    order so many a week, until you say otherwise
+    help                    show this list
+    quit                    give up the shop
+
+  The van comes as each week starts. There's no back room, so if a delivery
+  doesn't fit, the oldest stock is thrown out. So is anything that spoils.
+  """
+
+pub type Game { shop: Shop, plan: Plan, has_quit: Bool = false }
+
+pub fn Game.new(seed: Int) -> Game { Game { shop: Shop.new(seed), plan: Plan.inherited() } }
+
+pub fn Game.is_over(self) -> Bool { @has_quit or @shop.is_year_over() }
+
+pub fn Game.welcome(self) -> Text {
+  """
+    THE CORNER GROCERY (seed {@shop.neighborhood.seed})
+
+    Aunt Vera has retired, and left you eight feet of shelf and her standing order.
+    "Just stock what sells," she says. "The register never lies." It's true that
+    nobody ever complains. Still, a lot of them seem to go to the supermarket.
+    You have one year.
+
+    {help}
+    """
+}
+
+pub fn Game.prompt(self) -> Text {
+  require not @is_over()
+
+  week = @shop.weeks_done() + 1
+  "-- Week {week} of {weeks_in_year}, {season_of(week).name}. What now?"
+}
+
+pub fn Game.respond(edit self, line: Str) -> Text {
+  require not @is_over()
+
+  @obey(commands.parse(line) else return "") catch failure {
+    match failure {
+      Mistake(mistake) => mistake.message
+      Refusal(refusal) => explain(refusal)
+    }
+  }
+}
+
+fn Game.obey(edit self, command: Command) -> Text {
+  match command {
+    :show_shelf => shelf_view.whole_shelf(@plan, @shop.stock)
+    :share_shelf(shares) => {
+      @plan.share_shelf(shares)
+      shelf_view.changes(@plan, @shop.stock, shares.map(share => share.0))
+    }
+    :order(orders) => {
+      @plan.set_orders(orders)
+      shelf_view.changes(@plan, @shop.stock, orders.map(order => order.0))
+    }
+    :help => help
+    :quit => {
+      @has_quit = true
+      "You hang up your apron."
+    }
+  }
+}
+
+fn explain(refusal: Refusal) -> Text {
+  match refusal {
+    :shelf_too_short(inches) =>
+      "That's {inches.with_noun("inch", "inches")} more than you have. Take some from another good."
+    :order_too_large(good, capacity) =>
+      "There's room for {capacity} {good.name}. Give it more shelf before you order more."
+  }
+}

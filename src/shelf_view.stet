@@ -1,0 +1,57 @@
+// Shows the shelf, and what the next delivery will do to it.
+import ./goods { Good }
+import ./plan { Plan, shelf_inches }
+import ./prose { columns, dollars, listed, paragraph }
+import ./stock { Stock }
+
+pub fn whole_shelf(plan: Plan, stock: Stock) -> Text {
+  var rows: List<List<Text>> = [
+    ["Good", "Cost", "Price", "Keeps", "Per inch", "Inches", "Holds", "On shelf", "Order"],
+  ]
+  for good in Good.all {
+    rows.push([
+      good.name,
+      dollars(good.cost),
+      dollars(good.price),
+      "{good.keeps_weeks} wk",
+      "{good.per_inch}",
+      "{plan.inches(good)}",
+      "{plan.capacity(good)}",
+      "{stock.bin(good).on_shelf()}",
+      "{plan.order(good)}",
+    ])
+  }
+
+  ([columns(rows), free_space(plan)] + overflow_warning(plan, stock, Good.all)).join("\n")
+}
+
+// Confirms a change to these goods.
+pub fn changes(plan: Plan, stock: Stock, goods: [Good]) -> Text {
+  lines = goods.map(good => describe_slot(plan, good))
+  (lines + [free_space(plan)] + overflow_warning(plan, stock, goods)).join("\n")
+}
+
+fn describe_slot(plan: Plan, good: Good) -> Text {
+  if plan.inches(good) == 0 { return "{good.name}: no shelf, and none on order." }
+  order = if plan.order(good) == 0 {
+    "none on order yet"
+  } else {
+    "{plan.order(good)} a week on order"
+  }
+
+  "{good.name}: {plan.inches(good).with_noun("inch", "inches")}, room for {plan.capacity(good)}, {order}."
+}
+
+fn free_space(plan: Plan) -> Text { "Free shelf: {plan.free_inches()} of {shelf_inches} inches." }
+
+// Returns one paragraph, or none if everything will fit.
+fn overflow_warning(plan: Plan, stock: Stock, goods: [Good]) -> List<Text> {
+  var excesses = List<Text>()
+  for good in goods {
+    excess = stock.bin(good).on_shelf() + plan.order(good) - plan.capacity(good)
+    if excess > 0 { excesses.push("{excess} {good.name}") }
+  }
+
+  if excesses.is_empty() { return [] }
+  [paragraph("To make room when the van comes, you'll throw out {listed(excesses)}.")]
+}
