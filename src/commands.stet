@@ -6,6 +6,8 @@ pub type Command =
   | show_shelf
   | share_shelf(List<(Good, Inches)>)
   | order(List<(Good, Size)>)
+  | open(weeks: Size)
+  | register(weeks: Size?)
   | help
   | quit
 
@@ -54,6 +56,11 @@ fn parse_shares(words: [Text]) -> List<(Good, Inches)> {
   shares
 }
 
+fn parse_weeks(words: [Text]) -> Size {
+  if words is [word] and parse_count(word) is some(weeks) and weeks > 0 { return weeks }
+  fail Mistake { message: "Give a number of weeks, such as 4." }
+}
+
 // Returns none for a blank line.
 pub fn parse(line: Str) -> Command? {
   words = line.lower_ascii().replace(",", " ").words().map(word => "{word}")
@@ -62,6 +69,10 @@ pub fn parse(line: Str) -> Command? {
     ["shelf"] | ["order"] => :show_shelf
     ["shelf", ..] => :share_shelf(parse_shares(words[1..]))
     ["order", ..] => :order(parse_amounts(words[1..]))
+    ["open"] => :open(1)
+    ["open", ..] => :open(parse_weeks(words[1..]))
+    ["register"] => :register(none)
+    ["register", ..] => :register(parse_weeks(words[1..]))
     ["help", ..] | ["?"] => :help
     ["quit"] => :quit
     else => fail Mistake { message: "That isn't a command. Type help to see them." }

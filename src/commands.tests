@@ -26,3 +26,9 @@ test "an amount is a whole number" {
   amount = each("", "-1", "1.5", "six", "99999999999999999999")
   expect complaint("order eggs {amount}") == `Put a whole number after eggs, as in "eggs 4".`
 }
+
+test "weeks are counted from 1" {
+  expect parse("open") == :open(1)
+  expect parse("register 4") == :register(4)
+  expect complaint("open {each("0", "-1", "all", "1 2")}") == "Give a number of weeks, such as 4."
+}

@@ -2,6 +2,7 @@
 import ./calendar { season_of, weeks_in_year }
 import ./commands { Command, Mistake }
 import ./plan { Plan, Refusal }
+import ./register
 import ./shelf_view
 import ./shop { Shop }
 
@@ -9,6 +10,8 @@ const help = """
     shelf                   look over the shelf, the prices and your orders
     shelf tofu 3 pasta 4    give goods so many inches of shelf
     order tofu 6 pasta 0    order so many a week, until you say otherwise
+    open, or open 4         open the shop for a week, or for several
+    register, register 4    see what sold all year, or in the last few weeks
     help                    show this list
     quit                    give up the shop
 
@@ -64,12 +67,26 @@ fn Game.obey(edit self, command: Command) -> Text {
       @plan.set_orders(orders)
       shelf_view.changes(@plan, @shop.stock, orders.map(order => order.0))
     }
+    :open(weeks) => @open(weeks)
+    :register(weeks) => @show_register(weeks else weeks_in_year)
     :help => help
     :quit => {
       @has_quit = true
       "You hang up your apron."
     }
   }
+}
+
+// Stops early if the year ends.
+fn Game.open(edit self, weeks: Size) -> Text {
+  first_week = @shop.weeks_done() + 1
+  for _ in 0..min(weeks, weeks_in_year - @shop.weeks_done()) { @shop.run_week(@plan) }
+  register.tape(@shop.books_since(first_week))
+}
+
+fn Game.show_register(self, weeks: Size) -> Text {
+  if @shop.weeks_done() == 0 { return "The register is empty. Open the shop first." }
+  register.tape(@shop.books_since(max(@shop.weeks_done() - weeks + 1, 1)))
 }
 
 fn explain(refusal: Refusal) -> Text {

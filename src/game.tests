@@ -23,3 +23,31 @@ test "a refused command is explained, and changes nothing" {
   expect game.respond("order rice 1 tofu") == `Put a whole number after tofu, as in "tofu 4".`
   expect game.respond("shelf") == before
 }
+
+test "opening for several weeks is the same as opening for each" {
+  var at_once = Game.new(3), one_by_one = Game.new(3)
+  expect at_once.respond("register") == "The register is empty. Open the shop first."
+  tape = at_once.respond("open 14")
+  for _ in 0..13 { _ = one_by_one.respond("open") }
+  expect one_by_one.respond("open") == at_once.respond("register 1")
+  expect one_by_one.respond(each("register", "register 14", "register 99")) == tape
+  expect at_once.prompt() == "-- Week 15 of 52, summer. What now?"
+}
+
+test "the year ends after week 52" {
+  var game = Game.new(3)
+  _ = game.respond("open 51")
+  expect not game.is_over()
+  expect game.respond("open 9999").starts_with("THE REGISTER, week 52\n")
+  expect game.is_over()
+}
+
+test "the shelf warns of exactly what the van will push out" {
+  var game = Game.new(3)
+  _ = game.respond("open")
+  left = game.shop.stock.bin(:beans).on_shelf()
+  expect left > 0
+  expect game.respond("shelf beans 0").ends_with("you'll throw out {left} beans.")
+  _ = game.respond("open")
+  expect game.shop.books_since(2).thrown_out(:beans) == left
+}

@@ -1,4 +1,5 @@
 // Runs the shop a week at a time, and remembers everything that happened in it.
+import ./books { Period }
 import ./calendar { Week, weeks_in_year }
 import ./goods { Good }
 import ./meals { Meal }
@@ -43,10 +44,22 @@ pub fn Shop.weeks_done(self) -> Size { @closing_stocks.size }
 pub fn Shop.is_year_over(self) -> Bool { @weeks_done() >= weeks_in_year }
 
 // The stock as it stood when that week ended. Week 0 is before the first delivery.
-pub fn Shop.stock_after(self, week: Size) -> Stock {
+fn Shop.stock_after(self, week: Size) -> Stock {
   require week <= @weeks_done()
 
   if week == 0 { Stock.new() } else { @closing_stocks[week - 1] }
+}
+
+// The books from the start of that week until now.
+pub fn Shop.books_since(self, first_week: Int) -> Period {
+  require 1 <= first_week <= @weeks_done()
+
+  Period {
+    first_week,
+    last_week: @weeks_done(),
+    before: @stock_after(first_week - 1),
+    after: @stock,
+  }
 }
 
 // Nobody complains, but they remember.
