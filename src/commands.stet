@@ -8,6 +8,7 @@ pub type Command =
   | order(List<(Good, Size)>)
   | open(weeks: Size)
   | register(weeks: Size?)
+  | chat
   | help
   | quit
 
@@ -73,6 +74,7 @@ pub fn parse(line: Str) -> Command? {
     ["open", ..] => :open(parse_weeks(words[1..]))
     ["register"] => :register(none)
     ["register", ..] => :register(parse_weeks(words[1..]))
+    ["chat"] => :chat
     ["help", ..] | ["?"] => :help
     ["quit"] => :quit
     else => fail Mistake { message: "That isn't a command. Type help to see them." }

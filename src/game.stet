@@ -1,7 +1,9 @@
 // One year in the shop: takes each line that the player types, and returns the reply.
 import ./calendar { season_of, weeks_in_year }
+import ./chat { NoChat, Notebook, hourly_wage }
 import ./commands { Command, Mistake }
 import ./plan { Plan, Refusal }
+import ./prose { dollars }
 import ./register
 import ./shelf_view
 import ./shop { Shop }
@@ -12,6 +14,7 @@ const help = """
     order tofu 6 pasta 0    order so many a week, until you say otherwise
     open, or open 4         open the shop for a week, or for several
     register, register 4    see what sold all year, or in the last few weeks
+    chat                    spend an hour with last week's customers, for ${hourly_wage.to_int(:down)}
     help                    show this list
     quit                    give up the shop
 
@@ -19,9 +22,11 @@ const help = """
   doesn't fit, the oldest stock is thrown out. So is anything that spoils.
   """
 
-pub type Game { shop: Shop, plan: Plan, has_quit: Bool = false }
+pub type Game { shop: Shop, plan: Plan, notebook: Notebook, has_quit: Bool = false }
 
-pub fn Game.new(seed: Int) -> Game { Game { shop: Shop.new(seed), plan: Plan.inherited() } }
+pub fn Game.new(seed: Int) -> Game {
+  Game { shop: Shop.new(seed), plan: Plan.inherited(), notebook: Notebook.new() }
+}
 
 pub fn Game.is_over(self) -> Bool { @has_quit or @shop.is_year_over() }
 
@@ -51,6 +56,7 @@ pub fn Game.respond(edit self, line: Str) -> Text {
   @obey(commands.parse(line) else return "") catch failure {
     match failure {
       Mistake(mistake) => mistake.message
+      NoChat(reason) => reason.message
       Refusal(refusal) => explain(refusal)
     }
   }
@@ -69,6 +75,7 @@ fn Game.obey(edit self, command: Command) -> Text {
     }
     :open(weeks) => @open(weeks)
     :register(weeks) => @show_register(weeks else weeks_in_year)
+    :chat => @chat()
     :help => help
     :quit => {
       @has_quit = true
@@ -81,12 +88,22 @@ fn Game.obey(edit self, command: Command) -> Text {
 fn Game.open(edit self, weeks: Size) -> Text {
   first_week = @shop.weeks_done() + 1
   for _ in 0..min(weeks, weeks_in_year - @shop.weeks_done()) { @shop.run_week(@plan) }
-  register.tape(@shop.books_since(first_week))
+  var reply = register.tape(@shop.books_since(first_week))
+  if @shop.neighborhood.craze.is_on(@shop.weeks_done()) {
+    reply.add("\nOut on the street, everyone is talking about a dish from a cooking show.")
+  }
+
+  reply
 }
 
 fn Game.show_register(self, weeks: Size) -> Text {
   if @shop.weeks_done() == 0 { return "The register is empty. Open the shop first." }
   register.tape(@shop.books_since(max(@shop.weeks_done() - weeks + 1, 1)))
+}
+
+fn Game.chat(edit self) -> Text {
+  stories = @notebook.chat(@shop).map(story => story.told(@shop))
+  "You pay {dollars(hourly_wage)} to have the till minded, and step outside.\n{stories.join("\n")}"
 }
 
 fn explain(refusal: Refusal) -> Text {

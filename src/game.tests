@@ -51,3 +51,20 @@ test "the shelf warns of exactly what the van will push out" {
   _ = game.respond("open")
   expect game.shop.books_since(2).thrown_out(:beans) == left
 }
+
+test "chatting reveals wants, and changes nothing in the shop" {
+  var chatty = Game.new(1), quiet = Game.new(1)
+  expect chatty.respond("chat") == "Nobody has been in yet. Open the shop first."
+  for _ in 0..3 {
+    expect chatty.respond("open") == quiet.respond("open")
+    expect chatty.respond("chat").contains("instead of")
+  }
+}
+
+test "word of a craze gets around only while it lasts" {
+  var game = Game.new(1)
+  first = game.shop.neighborhood.craze.first_week
+  for week in 1..=52 {
+    expect game.respond("open").contains("cooking show") == (first <= week < first + 8)
+  }
+}

@@ -1,0 +1,85 @@
+// An hour on the doorstep, where customers say what they really came in for.
+import ./goods { Good, Usd }
+import ./prose { listed, paragraph }
+import ./shop { Attempt, Goodwill, Shop }
+
+pub const hourly_wage: Usd = 8  // for someone to mind the till
+pub const spare_hours_per_week = 2
+const households_per_hour = 4
+
+// What one household said about its visit in one week.
+pub data Story { week: Int, household: Size, attempts: List<Attempt> }
+
+// `hours` has an entry for each hour of chat: the week that was talked about.
+pub type Notebook { hours: List<Int> = [], pub readonly stories: List<Story> = [] }
+
+pub table NoChat | message: Str {
+  not_open_yet   | "Nobody has been in yet. Open the shop first."
+  no_spare_hours | "You've no more hours to spare until you've opened for another week."
+  nobody_left    | "There's nobody else who came in last week."
+}
+
+pub fn Notebook.new() -> Notebook { Notebook {} }
+
+pub fn Notebook.wages(self) -> Usd { hourly_wage * @hours.size }
+
+// Returns 0 for a household that you've never talked to.
+fn Notebook.last_heard(self, household: Size) -> Int {
+  @stories.last_where(story => story.household == household)?.week else 0
+}
+
+// Talks to some of last week's customers, starting with those you've gone longest without.
+pub fn Notebook.chat(edit self, shop: Shop) -> List<Story> {
+  claim if fails { identical(self, old self) }
+
+  week = shop.weeks_done()
+  if week == 0 { fail NoChat.not_open_yet }
+  if @hours.count(hour => hour == week) >= spare_hours_per_week { fail NoChat.no_spare_hours }
+
+  attempts = shop.attempts.filter(attempt => attempt.week == week)
+  var visitors = Set.of(attempts.map(attempt => attempt.household)).keys()
+  visitors.retain(household => @last_heard(household) < week)
+  if visitors.is_empty() { fail NoChat.nobody_left }
+
+  visitors.sort_by(household => @last_heard(household))
+  stories = visitors.first_items(households_per_hour).map(household => Story {
+    week,
+    household,
+    attempts: attempts.filter(attempt => attempt.household == household),
+  })
+
+  @hours.push(week)
+  @stories.extend(stories)
+  stories
+}
+
+fn names(goods: [Good]) -> List<Text> { goods.map(good => "{good.name}") }
+
+fn describe(attempt: Attempt) -> Text {
+  meal = attempt.meal.title
+  match attempt.outcome {
+    :abandoned(missing) => "I gave up on {meal}: you had no {names(missing).join(" or ")}."
+    :cooked(picks) => {
+      swaps = picks.filter_map(pick => {
+        bought = try pick.bought
+        if bought == pick.wanted { none } else { "{bought.name} instead of {pick.wanted.name}" }
+      })
+
+      skipped = picks.filter(pick => pick.bought is none).map(pick => "no {pick.wanted.name}")
+      if swaps.is_empty() and skipped.is_empty() { return "You had everything for {meal}." }
+      "I made {meal}, but with {listed(swaps + skipped)}."
+    }
+  }
+}
+
+table parting_words(goodwill: Goodwill) -> Str {
+  20..=40  => " To be honest, I mostly go to the supermarket now."
+  85..=100 => " I hardly shop anywhere else."
+  else     => ""
+}
+
+pub fn Story.told(self, shop: Shop) -> Text {
+  name = shop.neighborhood.households[@household].name
+  words = @attempts.map(describe).join(" ") + parting_words(shop.goodwill[@household])
+  paragraph("{name}: \"{words}\"", indent: "    ")
+}

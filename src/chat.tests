@@ -1,0 +1,59 @@
+import ./plan { Plan }
+import ./shopping { Outcome, Pick }
+
+fn said(outcome: Outcome) -> Text {
+  describe(Attempt { week: 1, household: 0, meal: :omelets, outcome })
+}
+
+test "people say what they found, what they made do with and what they gave up" {
+  eggs = Pick { wanted: :eggs, bought: :eggs }
+  butter = Pick { wanted: :butter, bought: :margarine }
+  feta = Pick { wanted: :feta, bought: none }
+  expect said(:cooked([eggs])) == "You had everything for omelets."
+  expect said(:cooked([eggs, butter, feta]))
+    == "I made omelets, but with margarine instead of butter and no feta."
+  expect said(:abandoned([:eggs, :butter])) == "I gave up on omelets: you had no eggs or butter."
+}
+
+test "each story is the whole of one visit from last week, and is told once" (seed: Int) {
+  var shop = Shop.new(seed), notebook = Notebook.new()
+  for week in 1..=4 {
+    shop.run_week(Plan.inherited())
+    for _ in 0..2 {
+      for story in notebook.chat(shop) catch :nobody_left { [] } {
+        expect story.week == week and not story.attempts.is_empty()
+        expect story.attempts == shop.attempts.filter(
+          attempt => (attempt.week, attempt.household) == (week, story.household)
+        )
+      }
+    }
+  }
+
+  visits = notebook.stories.map(story => (story.week, story.household))
+  expect Set.of(visits).size == visits.size
+}
+
+test "there are two hours a week, and only those that are spent are paid for" {
+  var shop = Shop.new(1), notebook = Notebook.new()
+  expect notebook.chat(shop) fails :not_open_yet
+  shop.run_week(Plan.inherited())
+  for _ in 0..2 { expect notebook.chat(shop).size == 4 }
+  expect notebook.chat(shop) fails :no_spare_hours
+  expect notebook.wages() == 16
+
+  shop.run_week(Plan.inherited())
+  expect notebook.chat(shop).size == 4
+  expect Set.of(notebook.stories.map(story => story.household)).size == 12
+}
+
+test "a deserted shop runs out of people to talk to" {
+  var shop = Shop.new(1), notebook = Notebook.new(), ran_out = false
+  for _ in 0..52 {
+    shop.run_week(Plan.empty())
+    for _ in 0..2 {
+      _ = notebook.chat(shop) catch :nobody_left { ran_out = true }
+    }
+  }
+
+  expect ran_out
+}
