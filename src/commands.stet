@@ -9,6 +9,8 @@ pub type Command =
   | open(weeks: Size)
   | register(weeks: Size?)
   | chat
+  | notes(weeks: Size?)
+  | recipes
   | help
   | quit
 
@@ -75,6 +77,9 @@ pub fn parse(line: Str) -> Command? {
     ["register"] => :register(none)
     ["register", ..] => :register(parse_weeks(words[1..]))
     ["chat"] => :chat
+    ["notes"] => :notes(none)
+    ["notes", ..] => :notes(parse_weeks(words[1..]))
+    ["recipes"] => :recipes
     ["help", ..] | ["?"] => :help
     ["quit"] => :quit
     else => fail Mistake { message: "That isn't a command. Type help to see them." }

@@ -2,6 +2,7 @@
 import ./calendar { season_of, weeks_in_year }
 import ./chat { NoChat, Notebook, hourly_wage }
 import ./commands { Command, Mistake }
+import ./notes_view
 import ./plan { Plan, Refusal }
 import ./prose { dollars }
 import ./register
@@ -15,6 +16,8 @@ const help = """
     open, or open 4         open the shop for a week, or for several
     register, register 4    see what sold all year, or in the last few weeks
     chat                    spend an hour with last week's customers, for ${hourly_wage.to_int(:down)}
+    notes, notes 4          add up what you've heard all year, or lately
+    recipes                 see what goes into each meal
     help                    show this list
     quit                    give up the shop
 
@@ -76,6 +79,8 @@ fn Game.obey(edit self, command: Command) -> Text {
     :open(weeks) => @open(weeks)
     :register(weeks) => @show_register(weeks else weeks_in_year)
     :chat => @chat()
+    :notes(weeks) => @show_notes(weeks else weeks_in_year)
+    :recipes => notes_view.cookbook()
     :help => help
     :quit => {
       @has_quit = true
@@ -104,6 +109,10 @@ fn Game.show_register(self, weeks: Size) -> Text {
 fn Game.chat(edit self) -> Text {
   stories = @notebook.chat(@shop).map(story => story.told(@shop))
   "You pay {dollars(hourly_wage)} to have the till minded, and step outside.\n{stories.join("\n")}"
+}
+
+fn Game.show_notes(self, weeks: Size) -> Text {
+  notes_view.notes(@notebook.stories.filter(story => story.week > @shop.weeks_done() - weeks))
 }
 
 fn explain(refusal: Refusal) -> Text {

@@ -68,3 +68,16 @@ test "word of a craze gets around only while it lasts" {
     expect game.respond("open").contains("cooking show") == (first <= week < first + 8)
   }
 }
+
+test "the notes have only what was heard, in the weeks asked for" {
+  var game = Game.new(1)
+  _ = game.respond("open")
+  expect game.respond("notes") == "You have no notes from then. Try a chat."
+  _ = game.respond("chat")
+  notes = game.respond("notes")
+  expect notes.starts_with("YOUR NOTES, on 4 visits\n")
+
+  _ = game.respond("open 2")
+  expect game.respond("notes") == notes and game.respond("notes 3") == notes
+  expect game.respond("notes 2") == "You have no notes from then. Try a chat."
+}
