@@ -6,6 +6,7 @@ import ./notes_view
 import ./plan { Plan, Refusal }
 import ./prose { dollars }
 import ./register
+import ./report
 import ./shelf_view
 import ./shop { Shop }
 
@@ -98,7 +99,13 @@ fn Game.open(edit self, weeks: Size) -> Text {
     reply.add("\nOut on the street, everyone is talking about a dish from a cooking show.")
   }
 
+  if @shop.is_year_over() { reply.add("\n\n{@year_end_report()}") }
   reply
+}
+
+fn Game.year_end_report(self) -> Text {
+  unchanged = Shop.after_a_year(@shop.neighborhood.seed, Plan.inherited())
+  report.year_end(@shop, @notebook.wages(), unchanged.books_since(1).profit())
 }
 
 fn Game.show_register(self, weeks: Size) -> Text {

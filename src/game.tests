@@ -65,7 +65,7 @@ test "word of a craze gets around only while it lasts" {
   var game = Game.new(1)
   first = game.shop.neighborhood.craze.first_week
   for week in 1..=52 {
-    expect game.respond("open").contains("cooking show") == (first <= week < first + 8)
+    expect game.respond("open").contains("everyone is talking") == (first <= week < first + 8)
   }
 }
 
@@ -80,4 +80,14 @@ test "the notes have only what was heard, in the weeks asked for" {
   _ = game.respond("open 2")
   expect game.respond("notes") == notes and game.respond("notes 3") == notes
   expect game.respond("notes 2") == "You have no notes from then. Try a chat."
+}
+
+test "the report comes at the year's end, and charges for the chats" {
+  var game = Game.new(3)
+  expect not game.respond("open 51").contains("REPORT")
+  _ = game.respond("chat")
+  ending = game.respond("open")
+  profit = game.shop.books_since(1).profit()
+  expect ending.contains("year: {dollars(profit - 8)}, after $8.00 in wages.")
+  expect ending.contains("Had you changed nothing: {dollars(profit)}.")
 }

@@ -117,3 +117,10 @@ pub fn Shop.run_week(edit self, plan: Plan) {
   @stock.throw_out_spoiled(week)
   @closing_stocks.push(@stock)
 }
+
+// The shop after a whole year with one plan.
+pub fn Shop.after_a_year(seed: Int, plan: Plan) -> Shop {
+  var shop = Shop.new(seed)
+  while not shop.is_year_over() { shop.run_week(plan) }
+  shop
+}

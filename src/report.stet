@@ -1,0 +1,123 @@
+// The year's report, which sets what sold beside what people came in for.
+import ./demand { Demand }
+import ./goods { Good, Usd }
+import ./meals { Meal }
+import ./prose { columns, dollars, listed, paragraph }
+import ./shop { Attempt, Shop }
+
+fn wants_and_sales(shop: Shop, demands: [(Good, Demand)]) -> Text {
+  var rows: List<List<Text>> = [
+    ["", "Came in", "", "Got", "Bought a", "Went", "Gave up", "Sold as a"],
+    ["Good", "for", "Sold", "it", "substitute", "without", "the meal", "substitute"],
+  ]
+  for (good, want) in demands {
+    figures: List<Int> = [
+      want.wanted(),
+      shop.stock.bin(good).sold,
+      want.got,
+      want.swapped,
+      want.went_without,
+      want.gave_up,
+      want.stood_in,
+    ]
+    rows.push(["{good.name}"] + figures.map(figure => figure.with_commas()))
+  }
+
+  columns(rows)
+}
+
+// The good whose sales most overstated its demand.
+fn most_flattered(demands: [(Good, Demand)]) -> Text? {
+  (good, want) = try demands.max_by(((_, want)) => want.got + want.stood_in - want.wanted())
+  sold = want.got + want.stood_in
+  if sold <= want.wanted() { return none }
+  "The register flattered {good.name}: you sold {sold.with_commas()}, but people came in for {want.wanted().with_commas()}."
+}
+
+// The good whose sales most understated its demand.
+fn most_hidden(demands: [(Good, Demand)]) -> Text? {
+  (good, want) = try demands.max_by(((_, want)) => want.wanted() - want.got - want.stood_in)
+  sold = want.got + want.stood_in
+  if sold >= want.wanted() { return none }
+  "The register hid {good.name}: people came in for {want.wanted().with_commas()}, but you sold {sold.with_commas()}."
+}
+
+fn is_abandoned(attempt: Attempt) -> Bool { attempt.outcome is :abandoned(_) }
+
+fn most_abandoned(attempts: [Attempt]) -> Text? {
+  counts = Meal.all.map(
+    meal => (meal, attempts.count(attempt => attempt.meal == meal and is_abandoned(attempt)))
+  )
+  (meal, times) = try counts.max_by(count => count.1)
+  if times == 0 { return none }
+  "The meal most often abandoned was {meal.title} ({times.with_noun("time", "times")})."
+}
+
+data MealCounts { as_planned: Int, made_do: Int, abandoned: Int, at_supermarket: Int }
+
+fn count_meals(shop: Shop) -> MealCounts {
+  as_planned = shop.attempts.count(
+    attempt => attempt.outcome is :cooked(picks) and picks.all(pick => pick.bought == pick.wanted)
+  )
+  abandoned = shop.attempts.count(is_abandoned)
+  made_do = shop.attempts.size - as_planned - abandoned
+  MealCounts { as_planned, made_do, abandoned, at_supermarket: shop.supermarket_meals }
+}
+
+fn MealCounts.total(self) -> Int { @as_planned + @made_do + @abandoned + @at_supermarket }
+
+fn MealCounts.summary(self) -> Text {
+  outcomes: List<Text> = [
+    "you supplied {@as_planned.with_commas()} just as planned",
+    "{@made_do.with_commas()} were made with what you had",
+    "{@abandoned.with_commas()} were abandoned",
+    "{@at_supermarket.with_commas()} went to the supermarket",
+  ]
+  "Of {@total().with_commas()} meals in the neighborhood, {listed(outcomes)}."
+}
+
+table verdict(percent_as_planned: Int) -> Str {
+  0..=14  => "People are surprised to hear that the shop is still open."
+  15..=29 => "It's a handy shop, people say, if you don't mind what you get."
+  30..=44 => "Word is getting around that you listen."
+  45..=59 => "People have started writing their lists with your shelves in mind."
+  else    => "The supermarket has sent someone to take notes."
+}
+
+fn stock_take(shop: Shop) -> Text {
+  bins = Good.all.map(good => copy shop.stock.bin(good))
+  counts: List<Text> = [
+    "{bins.sum(bin => bin.sold).with_commas()} were sold",
+    "{bins.sum(bin => bin.thrown_out).with_commas()} were thrown out",
+    "{bins.sum(bin => bin.on_shelf()).with_commas()} are on the shelf",
+  ]
+  "Of {bins.sum(bin => bin.delivered).with_commas()} items delivered, {listed(counts)}."
+}
+
+// `unchanged_profit` is what the same year would have made with Aunt Vera's plan.
+pub fn year_end(shop: Shop, wages: Usd, unchanged_profit: Usd) -> Text {
+  require shop.is_year_over()
+
+  demands = demand.ranked(shop.attempts)
+  craze = "The cooking show's dish was {shop.neighborhood.craze.meal.title}."
+  findings: List<Text?> = [
+    most_flattered(demands),
+    most_hidden(demands),
+    most_abandoned(shop.attempts),
+    craze,
+  ]
+  meals = count_meals(shop)
+  """
+    THE YEAR'S REPORT
+    {wants_and_sales(shop, demands)}
+
+    {findings.filter_map(finding => finding).join("\n")}
+
+    {paragraph(meals.summary())}
+    {paragraph(stock_take(shop))}
+
+    Your profit for the year: {dollars(shop.books_since(1).profit() - wages)}, after {dollars(wages)} in wages.
+    Had you changed nothing: {dollars(unchanged_profit)}.
+    {verdict(100 * meals.as_planned / meals.total())}
+    """
+}
