@@ -1,3 +1,4 @@
+import ./aunt
 import ./plan { Plan }
 import ./shopping { Outcome, Pick }
 
@@ -17,8 +18,9 @@ test "people say what they found, what they made do with and what they gave up" 
 
 test "each story is the whole of one visit from last week, and is told once" (seed: Int) {
   var shop = Shop.new(seed), notebook = Notebook.new()
+  plan = aunt.plan_for(seed)
   for week in 1..=4 {
-    shop.run_week(Plan.inherited())
+    shop.run_week(plan)
     for _ in 0..2 {
       for story in notebook.chat(shop) catch :nobody_left { [] } {
         expect story.week == week and not story.attempts.is_empty()
@@ -36,12 +38,12 @@ test "each story is the whole of one visit from last week, and is told once" (se
 test "there are two hours a week, and only those that are spent are paid for" {
   var shop = Shop.new(1), notebook = Notebook.new()
   expect notebook.chat(shop) fails :not_open_yet
-  shop.run_week(Plan.inherited())
+  shop.run_week(aunt.plan_for(1))
   for _ in 0..2 { expect notebook.chat(shop).size == 4 }
   expect notebook.chat(shop) fails :no_spare_hours
   expect notebook.wages() == 16
 
-  shop.run_week(Plan.inherited())
+  shop.run_week(aunt.plan_for(1))
   expect notebook.chat(shop).size == 4
   expect Set.of(notebook.stories.map(story => story.household)).size == 12
 }

@@ -1,4 +1,4 @@
-import ./plan { Plan }
+import ./aunt
 import ./shop { Shop }
 import ./shopping { Outcome }
 
@@ -23,7 +23,8 @@ test "each want is counted under what became of it" {
 
 test "what's wanted is what the recipes call for" (seed: Int) {
   var shop = Shop.new(seed)
-  for _ in 0..3 { shop.run_week(Plan.inherited()) }
+  plan = aunt.plan_for(seed)
+  for _ in 0..3 { shop.run_week(plan) }
   needs = shop.attempts.flat_map(attempt => attempt.meal.recipe())
   for (good, demand) in ranked(shop.attempts) {
     expect demand.wanted() == needs.count(need => need.first_choice == good)

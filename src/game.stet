@@ -1,4 +1,5 @@
 // One year in the shop: takes each line that the player types, and returns the reply.
+import ./aunt
 import ./calendar { season_of, weeks_in_year }
 import ./chat { NoChat, Notebook, hourly_wage }
 import ./commands { Command, Mistake }
@@ -29,7 +30,7 @@ const help = """
 pub type Game { shop: Shop, plan: Plan, notebook: Notebook, has_quit: Bool = false }
 
 pub fn Game.new(seed: Int) -> Game {
-  Game { shop: Shop.new(seed), plan: Plan.inherited(), notebook: Notebook.new() }
+  Game { shop: Shop.new(seed), plan: aunt.plan_for(seed), notebook: Notebook.new() }
 }
 
 pub fn Game.is_over(self) -> Bool { @has_quit or @shop.is_year_over() }
@@ -104,7 +105,8 @@ fn Game.open(edit self, weeks: Size) -> Text {
 }
 
 fn Game.year_end_report(self) -> Text {
-  unchanged = Shop.after_a_year(@shop.neighborhood.seed, Plan.inherited())
+  seed = @shop.neighborhood.seed
+  unchanged = Shop.after_a_year(seed, aunt.plan_for(seed))
   report.year_end(@shop, @notebook.wages(), unchanged.books_since(1).profit())
 }
 

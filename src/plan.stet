@@ -48,36 +48,3 @@ pub fn Plan.set_orders(edit self, orders: [(Good, Size)]) {
 
   for (good, count) in orders { @slots[Int(good)].order = count }
 }
-
-// Aunt Vera went by the register for thirty years. It told her that people love margarine, ketchup
-// and cabbage, and that nobody here has ever bought a tortilla.
-table inherited_slot(good: Good) -> Slot {
-  :bread     => Slot { inches: 8, order: 14 }
-  :pasta     => Slot { inches: 7, order: 12 }
-  :rice      => Slot { inches: 4, order: 7 }
-  :potatoes  => Slot { inches: 5, order: 6 }
-  :eggs      => Slot { inches: 7, order: 11 }
-  :butter    => Slot { inches: 1, order: 3 }
-  :margarine => Slot { inches: 6, order: 8 }
-  :cheddar   => Slot { inches: 6, order: 16 }
-  :beef      => Slot { inches: 4, order: 7 }
-  :chicken   => Slot { inches: 7, order: 12 }
-  :beans     => Slot { inches: 8, order: 14 }
-  :tomatoes  => Slot { inches: 3, order: 6 }
-  :ketchup   => Slot { inches: 10, order: 12 }
-  :onions    => Slot { inches: 8, order: 20 }
-  :cabbage   => Slot { inches: 12, order: 11 }
-  :tortillas or :noodles or :feta or :tofu or :spinach => Slot {}
-}
-
-pub fn Plan.inherited() -> Plan {
-  var plan = Plan.empty()
-  {
-    plan.share_shelf(Good.all.map(good => (good, inherited_slot(good).inches)))
-    plan.set_orders(Good.all.map(good => (good, inherited_slot(good).order)))
-  } catch _ {
-    panic("Aunt Vera's plan fits the shelf")
-  }
-
-  plan
-}

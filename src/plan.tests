@@ -1,5 +1,3 @@
-test "the inherited shelf is full" { expect Plan.inherited().free_inches() == 0 }
-
 test "the shelf can be filled to the last inch, and no further" {
   var plan = Plan.empty()
   plan.share_shelf([(:rice, 90), (:tofu, 6)])

@@ -1,3 +1,4 @@
+import ./aunt
 import ./plan { Plan }
 
 fn figures_in(line: Str) -> List<Int> {
@@ -10,7 +11,8 @@ fn numbers_after(report: Str, start: Str) -> List<Int> {
 }
 
 test "the printed figures agree with the stock, the recipes and each other" {
-  shop = Shop.after_a_year(each(1, 2, 3), each(Plan.inherited(), Plan.empty()))
+  seed = each(1, 2, 3)
+  shop = Shop.after_a_year(seed, each(aunt.plan_for(seed), Plan.empty()))
   report = year_end(shop, wages: 0, unchanged_profit: 0)
   needs = shop.attempts.flat_map(attempt => attempt.meal.recipe())
   for good in Good.all {

@@ -1,3 +1,4 @@
+import ./aunt
 import ./plan { Inches }
 import ./shopping { Pick }
 
@@ -53,7 +54,7 @@ type Share = Int where 0 <= it <= 8
 type Step = share(Good, Share) | order(Good, Share) | run_week
 
 test "the shop agrees with a slow model" (seed: Int, steps: List<Step>) {
-  var shop = Shop.new(seed), plan = Plan.inherited(), model = Model {}
+  var shop = Shop.new(seed), plan = aunt.plan_for(seed), model = Model {}
   for step in steps.first_items(40) + [Step.run_week] {
     match step {
       :share(good, inches) => plan.share_shelf([(good, inches)]) catch :shelf_too_short(_) {}
@@ -83,7 +84,7 @@ test "the shop agrees with a slow model" (seed: Int, steps: List<Step>) {
 }
 
 test "however the shop is run, the same meals are shopped for, here or at the supermarket" {
-  plan = each(Plan.empty(), Plan.inherited(), full_shelves(Good.all.map(good => (good, 4))))
+  plan = each(Plan.empty(), aunt.plan_for(7), full_shelves(Good.all.map(good => (good, 4))))
   var shop = Shop.new(7), planned = 0
   for week in 1..=52 {
     shop.run_week(plan)
