@@ -3,6 +3,7 @@ import ./aunt
 import ./calendar { season_of, weeks_in_year }
 import ./chat { NoChat, Notebook, hourly_wage }
 import ./commands { Command, Mistake }
+import ./neighborhood { household_count }
 import ./notes_view
 import ./plan { Plan, Refusal }
 import ./prose { dollars }
@@ -94,8 +95,12 @@ fn Game.obey(edit self, command: Command) -> Text {
 // Stops early if the year ends.
 fn Game.open(edit self, weeks: Size) -> Text {
   first_week = @shop.weeks_done() + 1
-  for _ in 0..min(weeks, weeks_in_year - @shop.weeks_done()) { @shop.run_week(@plan) }
+  earlier_visits = @shop.visits
+  weeks_open = min(weeks, weeks_in_year - @shop.weeks_done())
+  for _ in 0..weeks_open { @shop.run_week(@plan) }
+
   var reply = register.tape(@shop.books_since(first_week))
+  reply.add("\n\n{footfall(@shop.visits - earlier_visits, weeks_open)}")
   if @shop.neighborhood.craze.is_on(@shop.weeks_done()) {
     reply.add("\nOut on the street, everyone is talking about a dish from a cooking show.")
   }
@@ -122,6 +127,14 @@ fn Game.chat(edit self) -> Text {
 
 fn Game.show_notes(self, weeks: Size) -> Text {
   notes_view.notes(@notebook.stories.filter(story => story.week > @shop.weeks_done() - weeks))
+}
+
+fn footfall(visits: Int, weeks: Int) -> Text {
+  if weeks == 1 {
+    return "{visits} of the {household_count} households came in."
+  }
+
+  "About {(visits + weeks / 2) / weeks} of the {household_count} households came in each week."
 }
 
 fn explain(refusal: Refusal) -> Text {

@@ -24,13 +24,15 @@ test "a refused command is explained, and changes nothing" {
   expect game.respond("shelf") == before
 }
 
+fn tape_in(reply: Str) -> Text { reply.cut_text("\n\n").0 }
+
 test "opening for several weeks is the same as opening for each" {
   var at_once = Game.new(3), one_by_one = Game.new(3)
   expect at_once.respond("register") == "The register is empty. Open the shop first."
-  tape = at_once.respond("open 14")
+  reply = at_once.respond("open 14")
   for _ in 0..13 { _ = one_by_one.respond("open") }
-  expect one_by_one.respond("open") == at_once.respond("register 1")
-  expect one_by_one.respond(each("register", "register 14", "register 99")) == tape
+  expect tape_in(one_by_one.respond("open")) == at_once.respond("register 1")
+  expect one_by_one.respond(each("register", "register 14", "register 99")) == tape_in(reply)
   expect at_once.prompt() == "-- Week 15 of 52, summer. What now?"
 }
 
@@ -90,4 +92,12 @@ test "the report comes at the year's end, and charges for the chats" {
   profit = game.shop.books_since(1).profit()
   expect ending.contains("year: {dollars(profit - 8)}, after $8.00 in wages.")
   expect ending.contains("Had you changed nothing: {dollars(profit)}.")
+}
+
+test "you see how many households came in" {
+  var game = Game.new(1)
+  reply = game.respond("open")
+  visitors = Set.of(game.shop.attempts.map(attempt => attempt.household)).size
+  expect reply.ends_with("\n\n{visitors} of the 30 households came in.")
+  expect footfall(35, weeks: 2) == "About 18 of the 30 households came in each week."
 }

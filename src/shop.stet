@@ -24,6 +24,7 @@ pub type Shop {
   pub readonly goodwill: List<Goodwill>,  // by household
   pub readonly attempts: List<Attempt> = [],
   pub readonly supermarket_meals: Int = 0,
+  pub readonly visits: Int = 0,
   closing_stocks: List<Stock> = [],
 }
   // Every sale was for a meal that somebody went on to cook.
@@ -86,6 +87,7 @@ fn Shop.serve(edit self, errand: Errand, week: Week) {
     return
   }
 
+  @visits += 1
   for meal in errand.meals {
     outcome = shop_for(@neighborhood.households[household].needs(meal), edit @stock)
     change = goodwill_change(outcome)
