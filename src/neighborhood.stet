@@ -24,6 +24,10 @@ pub data Household { name: Text, favorites: List<Meal>, refuses: List<Good> }
 
 // The meal's recipe, with only the substitutes that this household accepts.
 pub fn Household.needs(self, meal: Meal) -> List<Need> {
+  claim every need in result {
+    every good in need.substitutes { not @refuses.has(good) }
+  }
+
   meal.recipe().map(need => Need {
     ..need,
     substitutes: need.substitutes.filter(good => not @refuses.has(good)),

@@ -112,6 +112,7 @@ fn unload_van(edit stock: Stock, plan: Plan, week: Week) {
 // The van comes, then the customers, and then whatever has spoiled is thrown out.
 pub fn Shop.run_week(edit self, plan: Plan) {
   require not @is_year_over()
+  claim every good: Good { @stock.bin(good).on_shelf() <= plan.capacity(good) }
 
   week: Week = @weeks_done() + 1
   unload_van(edit @stock, plan, week)
