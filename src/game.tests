@@ -1,3 +1,5 @@
+import ./goods { Good }
+
 test "changes to the shelf and the orders are confirmed" {
   var game = Game.new(1)
   expect game.respond("shelf margarine 0 tofu 1") == """
@@ -100,4 +102,37 @@ test "you see how many households came in" {
   visitors = Set.of(game.shop.attempts.map(attempt => attempt.household)).size
   expect reply.ends_with("\n\n{visitors} of the 30 households came in.")
   expect footfall(35, weeks: 2) == "About 18 of the 30 households came in each week."
+}
+
+type Verb = shelf | order | open | register | chat | notes | recipes | help
+type Amount = Int where -1 <= it <= 30
+
+type Line =
+  | bare(Verb)
+  | with_number(Verb, Amount)
+  | with_goods(Verb, List<(Good, Amount)>)
+  | noise(Text)
+
+fn Line.text(self) -> Text {
+  match self {
+    :bare(verb) => verb.name
+    :with_number(verb, number) => "{verb.name} {number}"
+    :with_goods(verb, pairs) =>
+      "{verb.name} {pairs.map(((good, amount)) => "{good.name} {amount}").join(" ")}"
+    :noise(text) => text
+  }
+}
+
+test "whatever is typed, the game reaches its report and fits 80 columns" (
+  seed: Int,
+  lines: List<Line>,
+) {
+  var game = Game.new(seed), reply = ""
+  for line in lines + [Line.with_number(:open, 30), Line.with_number(:open, 30)] {
+    if game.is_over() { break }
+    reply = game.respond(line.text())
+    if line is not :noise(_) { expect reply.lines().all(row => row.size <= 80) }
+  }
+
+  expect game.has_quit or reply.contains("THE YEAR'S REPORT")
 }
