@@ -55,7 +55,8 @@ pub fn Notebook.chat(edit self, shop: Shop) -> List<Story> {
 
 fn names(goods: [Good]) -> List<Text> { goods.map(good => "{good.name}") }
 
-fn describe(attempt: Attempt) -> Text {
+// Returns none if the meal went just as planned.
+fn grumble(attempt: Attempt) -> Text? {
   meal = attempt.meal.title
   match attempt.outcome {
     :abandoned(missing) => "I gave up on {meal}: you had no {names(missing).join(" or ")}."
@@ -66,10 +67,22 @@ fn describe(attempt: Attempt) -> Text {
       })
 
       skipped = picks.filter(pick => pick.bought is none).map(pick => "no {pick.wanted.name}")
-      if swaps.is_empty() and skipped.is_empty() { return "You had everything for {meal}." }
+      if swaps.is_empty() and skipped.is_empty() { return none }
       "I made {meal}, but with {listed(swaps + skipped)}."
     }
   }
+}
+
+// People are polite, and start with what went well.
+fn describe(attempts: [Attempt]) -> Text {
+  var sentences = attempts.filter_map(grumble)
+  happy =
+    attempts.filter(attempt => grumble(attempt) is none).map(attempt => "{attempt.meal.title}")
+  if not happy.is_empty() {
+    sentences.insert(0, "You had everything for {listed(happy)}.")
+  }
+
+  sentences.join(" ")
 }
 
 table parting_words(goodwill: Goodwill) -> Str {
@@ -80,6 +93,6 @@ table parting_words(goodwill: Goodwill) -> Str {
 
 pub fn Story.told(self, shop: Shop) -> Text {
   name = shop.neighborhood.households[@household].name
-  words = @attempts.map(describe).join(" ") + parting_words(shop.goodwill[@household])
+  words = describe(@attempts) + parting_words(shop.goodwill[@household])
   paragraph("{name}: \"{words}\"", indent: "    ")
 }

@@ -1,10 +1,13 @@
 import ./aunt
+import ./meals { Meal }
 import ./plan { Plan }
 import ./shopping { Outcome, Pick }
 
-fn said(outcome: Outcome) -> Text {
-  describe(Attempt { week: 1, household: 0, meal: :omelets, outcome })
+fn attempt_at(meal: Meal, outcome: Outcome) -> Attempt {
+  Attempt { week: 1, household: 0, meal, outcome }
 }
+
+fn said(outcome: Outcome) -> Text { describe([attempt_at(:omelets, outcome)]) }
 
 test "people say what they found, what they made do with and what they gave up" {
   eggs = Pick { wanted: :eggs, bought: :eggs }
@@ -14,6 +17,16 @@ test "people say what they found, what they made do with and what they gave up" 
   expect said(:cooked([eggs, butter, feta]))
     == "I made omelets, but with margarine instead of butter and no feta."
   expect said(:abandoned([:eggs, :butter])) == "I gave up on omelets: you had no eggs or butter."
+}
+
+test "the meals that went well share one sentence" {
+  attempts: List<Attempt> = [
+    attempt_at(:tacos, :cooked([])),
+    attempt_at(:stew, :abandoned([:beef])),
+    attempt_at(:chili, :cooked([])),
+  ]
+  expect describe(attempts)
+    == "You had everything for tacos and chili. I gave up on a stew: you had no beef."
 }
 
 test "each story is the whole of one visit from last week, and is told once" (seed: Int) {
