@@ -22,6 +22,8 @@ fn plan_for_demand(expected: [F64], shop: Shop) -> Plan {
   plan.share_shelf(Good.all.map(good => (good, Inches(inches[Int(good)]))))
   for good in Good.all {
     wanted = expected[Int(good)].round().to_int() else panic("it's a small number")
+
+    // Leftovers, beyond half a week's worth, are used up over the turn.
     order =
       wanted - (shop.stock.bin(good).on_shelf() - wanted / 2).clamp(0, wanted) / weeks_per_turn
     plan.set_orders([(good, min(order, plan.capacity(good)))])
