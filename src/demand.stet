@@ -14,6 +14,8 @@ pub data Demand {
 
 pub fn Demand.wanted(self) -> Int { @got + @swapped + @went_without + @gave_up }
 
+pub fn Demand.sold(self) -> Int { @got + @stood_in }
+
 fn Demand.add_pick(edit self, pick: Pick, good: Good) {
   if pick.wanted != good {
     if pick.bought == good { @stood_in += 1 }

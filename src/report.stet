@@ -1,4 +1,5 @@
 // The year's report, which sets what sold beside what people came in for.
+import ./calendar { weeks_in_year }
 import ./demand { Demand }
 import ./goods { Good, Usd }
 import ./meals { Meal }
@@ -28,18 +29,20 @@ fn wants_and_sales(shop: Shop, demands: [(Good, Demand)]) -> Text {
 
 // The good whose sales most overstated its demand.
 fn most_flattered(demands: [(Good, Demand)]) -> Text? {
-  (good, want) = try demands.max_by(((_, want)) => want.got + want.stood_in - want.wanted())
-  sold = want.got + want.stood_in
-  if sold <= want.wanted() { return none }
-  "The register flattered {good.name}: you sold {sold.with_commas()}, but people came in for {want.wanted().with_commas()}."
+  flattered = demands.filter(((_, want)) => want.sold() > want.wanted())
+  (good, want) = try flattered.max_by(((_, want)) => want.sold() - want.wanted())
+  sold = want.sold().with_commas()
+  "The register flattered {good.name}: you sold {sold}, but people came in for {want.wanted().with_commas()}."
 }
 
-// The good whose sales most understated its demand.
+// The good whose sales most understated its demand. This goes by proportion, or it would always be
+// a best seller. One sale a week is added, so that a good that hardly anyone wanted doesn't win.
 fn most_hidden(demands: [(Good, Demand)]) -> Text? {
-  (good, want) = try demands.max_by(((_, want)) => want.wanted() - want.got - want.stood_in)
-  sold = want.got + want.stood_in
-  if sold >= want.wanted() { return none }
-  "The register hid {good.name}: people came in for {want.wanted().with_commas()}, but you sold {sold.with_commas()}."
+  hidden = demands.filter(((_, want)) => want.sold() < want.wanted())
+  (good, want) =
+    try hidden.max_by(((_, want)) => F64(want.wanted()) / F64(want.sold() + weeks_in_year))
+  sold = want.sold().with_commas()
+  "The register hid {good.name}: people came in for {want.wanted().with_commas()}, but you sold {sold}."
 }
 
 fn is_abandoned(attempt: Attempt) -> Bool { attempt.outcome is :abandoned(_) }

@@ -45,13 +45,15 @@ test "the printed figures agree with the stock, the recipes and each other" {
 
 test "the findings name the widest gaps, and only real ones" {
   demands: List<(Good, Demand)> = [
-    (:butter, Demand { got: 5, swapped: 30, gave_up: 10 }),
+    (:butter, Demand { got: 5, swapped: 30, gave_up: 100 }),
     (:margarine, Demand { got: 2, stood_in: 30 }),
+    (:onions, Demand { got: 900, gave_up: 300 }),
+    (:feta, Demand { swapped: 2 }),
     (:rice, Demand { got: 90, stood_in: 3 }),
   ]
   expect most_flattered(demands)
     == "The register flattered margarine: you sold 32, but people came in for 2."
-  expect most_hidden(demands) == "The register hid butter: people came in for 45, but you sold 5."
+  expect most_hidden(demands) == "The register hid butter: people came in for 135, but you sold 5."
   expect most_flattered([(:rice, Demand { got: 9 })]) is none
   expect most_hidden([(:rice, Demand { got: 9 })]) is none
   expect most_abandoned([]) is none
