@@ -16,3 +16,22 @@
 5. The register shows only what sold. What I hear in a chat, and read in the year's report, is what
    really happened.
 6. The same seed gives me the same neighborhood, with the same meals in mind, however I play.
+
+## Other rules
+- A new share of the shelf takes effect when the next week starts, so a slip can be undone for
+  free. Stock that no longer fits is thrown out then.
+- An order can't be larger than its shelf holds. Shrinking a shelf cuts its order to fit.
+- A command that's refused changes nothing, even if only one of its goods was at fault.
+- The oldest item is sold first. The week of delivery counts as the first of its shelf life.
+- A household shops for two or three meals a week, one at a time, and needs one item of each
+  ingredient. It does without a missing extra. Whoever comes first gets the last item.
+- A household grows likelier to come after a meal that went as planned, and less likely after one
+  with two or more changes, or one that it abandoned. It slowly forgives while it stays away.
+- Once a year, for eight weeks, a cooking show makes the least popular dish a common one.
+- There are two hours for chat each week. They go to those you've gone longest without hearing
+  from, and chatting doesn't change what anyone buys.
+- Profit is takings, less the cost of what was sold or thrown out, less $90 a week in rent. Wages
+  for chats come off only in the year's report. You can't go bankrupt.
+- "Came in for" counts every first choice of every meal that was shopped for here, even an
+  abandoned one. Meals that went to the supermarket are only counted as a total.
+- Quitting, or the end of the input, ends the game with no report.
