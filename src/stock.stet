@@ -52,7 +52,12 @@ pub fn Stock.new() -> Stock { Stock { bins: [Bin {}; good_count] } }
 
 pub fn Stock.bin(self, good: Good) -> read Bin { @bins[Int(good)] }
 
-pub fn Stock.has(self, good: Good) -> Bool { @bin(good).on_shelf() > 0 }
+pub fn Stock.has(self, good: Good) -> Bool {
+  // The claims about shopping rely on this, so it's tied to the counts.
+  claim result == (@bin(good).delivered > @bin(good).sold + @bin(good).thrown_out)
+
+  @bin(good).on_shelf() > 0
+}
 
 pub fn Stock.deliver(edit self, good: Good, count: Size, week: Int, capacity: Size) {
   @bins[Int(good)].deliver(count, sell_by: week + good.keeps_weeks - 1, capacity)
