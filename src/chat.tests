@@ -72,3 +72,27 @@ test "a deserted shop runs out of people to talk to" {
 
   expect ran_out
 }
+
+test "an hour goes to the customers you've gone longest without hearing from" (seed: Int) {
+  var shop = Shop.new(seed), notebook = Notebook.new(), heard_in_week = List.filled(30, 0)
+  plan = aunt.plan_for(seed)
+  for week in 1..=12 {
+    shop.run_week(plan)
+    told = notebook.chat(shop).map(story => story.household) catch :nobody_left { [] }
+    passed_over =
+      shop.attempts.filter(attempt => attempt.week == week and not told.has(attempt.household))
+    for attempt in passed_over {
+      expect told.size == 4
+      expect told.all(household => heard_in_week[household] <= heard_in_week[attempt.household])
+    }
+
+    for household in told { heard_in_week[household] = week }
+  }
+}
+
+test parting_words {
+  40 => " To be honest, I mostly go to the supermarket now."
+  41 => ""
+  84 => ""
+  85 => " I hardly shop anywhere else."
+}

@@ -1,4 +1,5 @@
 import ./goods { Good }
+import ./meals { Meal }
 
 test "changes to the shelf and the orders are confirmed" {
   var game = Game.new(1)
@@ -63,6 +64,44 @@ test "chatting reveals wants, and changes nothing in the shop" {
     expect chatty.respond("open") == quiet.respond("open")
     expect chatty.respond("chat").contains("instead of")
   }
+}
+
+// Each speaker's name and words, from the reply to a chat.
+fn speeches_in(reply: Str) -> List<(Text, Text)> {
+  var speeches = List<(Text, Text)>()
+  unwrapped = reply.replace("\n    ", " ")
+  for line in unwrapped.lines()[1..] {
+    (name, some(words)) = line.cut_text(": ") else panic("a speech begins with a name")
+    speeches.push((name, words))
+  }
+
+  speeches
+}
+
+test "whoever is named in a chat speaks of their own meals, and their own goodwill" {
+  var game = Game.new(2), all_words = ""
+  for week in 1..=30 {
+    _ = game.respond("open")
+    speeches = speeches_in(game.respond("chat"))
+    expect Set.of(speeches.map(speech => speech.0)).size == 4
+    for (name, words) in speeches {
+      speaker = game.shop.neighborhood.households.find_where(household => household.name == name)
+        else panic("the speaker lives here")
+      visit =
+        game.shop.attempts.filter(attempt => attempt.week == week and attempt.household == speaker)
+      for meal in Meal.all {
+        outcome = visit.first_where(attempt => attempt.meal == meal)?.outcome
+        expect words.contains(meal.title) == (outcome is not none)
+        expect words.contains("gave up on {meal.title}") == (outcome is some(:abandoned(_)))
+      }
+
+      expect words.contains("go to the supermarket") == (game.shop.goodwill[speaker] <= 40)
+      expect words.contains("hardly shop anywhere else") == (game.shop.goodwill[speaker] >= 85)
+      all_words.add(words)
+    }
+  }
+
+  expect all_words.contains("go to the supermarket") and all_words.contains("hardly shop")
 }
 
 test "word of a craze gets around only while it lasts" {
