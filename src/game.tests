@@ -135,6 +135,46 @@ test "the report comes at the year's end, and charges for the chats" {
   expect ending.contains("Had you changed nothing: {dollars(profit)}.")
 }
 
+test "had you changed nothing, you'd have made what a player who changes nothing makes" {
+  seed = each(1, 2)
+  var idle = Game.new(seed), busy = Game.new(seed)
+  _ = idle.respond("open 52")
+  for line in ["open 3", "chat", "shelf cabbage 0 tofu 4", "order tofu 8"] {
+    _ = busy.respond(line)
+  }
+
+  ending = busy.respond("open 49")
+
+  idle_profit = idle.shop.books_since(1).profit()
+  busy_profit = busy.shop.books_since(1).profit()
+  expect busy_profit != idle_profit
+  expect ending.contains("Your profit for the year: {dollars(busy_profit - 8)},")
+  expect ending.contains("Had you changed nothing: {dollars(idle_profit)}.")
+}
+
+// Other tests work out these figures. This one keeps each of them beside the right words.
+test "the report's closing words, for one whole game" {
+  var game = Game.new(2)
+  moves = ["open", "chat", "chat", "shelf cabbage 4 tofu 4 tortillas 4", "order tofu 8 tortillas 8"]
+  for line in moves { _ = game.respond(line) }
+  expect game.respond("open 51").lines().last_items(14).join("\n") == """
+    The register flattered ketchup: you sold 511, but people came in for 23.
+    The register hid spinach: people came in for 563, but you sold 0.
+    The meal most often abandoned was a Greek salad (193 times).
+    The cooking show's dish was tacos.
+
+    Of 3,917 meals in the neighborhood, you supplied 563 just as planned, 1,169
+    were made with what you had, 526 were abandoned and 1,659 went to the
+    supermarket.
+    Of 7,317 items delivered, 6,220 were sold, 972 were thrown out and 125 are on
+    the shelf.
+
+    Your profit for the year: $2,554.90, after $16.00 in wages.
+    Had you changed nothing: $1,099.90.
+    People are surprised to hear that the shop is still open.
+    """
+}
+
 test "you see how many households came in" {
   var game = Game.new(1)
   reply = game.respond("open")

@@ -1,5 +1,6 @@
 import ./aunt
 import ./plan { Plan }
+import ./shopping { Outcome, Pick }
 
 fn figures_in(line: Str) -> List<Int> {
   line.words().filter_map(word => word.replace(",", "").to_int())
@@ -10,11 +11,17 @@ fn numbers_after(report: Str, start: Str) -> List<Int> {
   figures_in(rest.cut('.').0)
 }
 
+// The picks for each meal that was cooked.
+fn baskets(shop: Shop) -> List<List<Pick>> {
+  shop.attempts.filter_map(attempt => if attempt.outcome is :cooked(picks) { picks } else { none })
+}
+
 test "the printed figures agree with the stock, the recipes and each other" {
   seed = each(1, 2, 3)
   shop = Shop.after_a_year(seed, each(aunt.plan_for(seed), Plan.empty()))
   report = year_end(shop, wages: 0, unchanged_profit: 0)
   needs = shop.attempts.flat_map(attempt => attempt.meal.recipe())
+  picks = baskets(shop).flat_map(basket => basket)
   for good in Good.all {
     row = report.lines().first_where(line => line.starts_with("{good.name} "))
       else panic("each good has a row")
@@ -23,6 +30,8 @@ test "the printed figures agree with the stock, the recipes and each other" {
     expect wanted == needs.count(need => need.first_choice == good)
     expect wanted == got + swapped + went_without + gave_up
     expect sold == shop.stock.bin(good).sold and sold == got + stood_in
+    expect got == picks.count(pick => pick == Pick { wanted: good, bought: good })
+    expect went_without == picks.count(pick => pick == Pick { wanted: good, bought: none })
     expect gave_up == shop.attempts.count(
       attempt => attempt.outcome is :abandoned(_)
         and attempt.meal.recipe().any(need => need.first_choice == good)
@@ -36,11 +45,54 @@ test "the printed figures agree with the stock, the recipes and each other" {
       .filled_by(52, at => shop.neighborhood.errands(at + 1).sum(errand => errand.meals.size))
       .sum()
   expect meals == as_planned + made_do + abandoned + away
+  expect made_do == baskets(shop).count(basket => basket.any(pick => pick.bought != pick.wanted))
+  expect as_planned == baskets(shop).size - made_do
+  expect abandoned == shop.attempts.size - baskets(shop).size
 
   [delivered, sold, thrown_out, on_shelf] =
     numbers_after(report, ".\nOf ") else panic("four figures")
   expect delivered == sold + thrown_out + on_shelf
   expect sold == Good.all.sum(good => shop.stock.bin(good).sold)
+  expect on_shelf == Good.all.sum(good => shop.stock.bin(good).on_shelf())
+}
+
+test "each figure is under its own heading" {
+  want = Demand { got: 1000, swapped: 200, went_without: 30, gave_up: 4, stood_in: 5 }
+  expect wants_and_sales(Shop.new(1), [(:tofu, want)]) == """
+          Came in          Got    Bought a     Went   Gave up   Sold as a
+    Good      for  Sold     it  substitute  without  the meal  substitute
+    tofu    1,234     0  1,000         200       30         4           5
+    """
+}
+
+test "the meal named as most abandoned is that, and not the one most often shopped for" {
+  gave_up = Outcome.abandoned([:beef])
+  outcomes: List<(Meal, Outcome)> = [
+    (:tacos, gave_up),
+    (:tacos, :cooked([])),
+    (:tacos, :cooked([])),
+    (:burgers, gave_up),
+    (:burgers, gave_up),
+    (:stew, gave_up),
+  ]
+  attempts = outcomes.map(((meal, outcome)) => Attempt { week: 1, household: 0, meal, outcome })
+  expect most_abandoned(attempts) == "The meal most often abandoned was burgers (2 times)."
+  expect most_abandoned(attempts[1..3]) is none
+}
+
+test "the verdict goes by the share of all the neighborhood's meals that went as planned" {
+  var plan = Plan.empty()
+  plan.share_shelf(Good.all.map(good => (good, if good.per_inch == 2 { 6 } else { 4 })))
+  plan.set_orders(Good.all.map(good => (good, plan.capacity(good))))
+  report = year_end(Shop.after_a_year(each(1, 2, 3), plan), wages: 0, unchanged_profit: 0)
+  [meals, as_planned, ..] = numbers_after(report, "\n\nOf ") else panic("five figures")
+  expect report.ends_with(verdict(100 * as_planned / meals))
+  expect not report.ends_with(verdict(0))
+}
+
+test "the verdict changes every 15 points, up to 60" {
+  percent = each(1..=100)
+  expect (verdict(percent) != verdict(percent - 1)) == (percent is 15 | 30 | 45 | 60)
 }
 
 test "the findings name the widest gaps, and only real ones" {
