@@ -10,7 +10,17 @@ fn full_shelves(shares: [(Good, Inches)]) -> Plan {
 }
 
 // A slow shop, written from the rules. Each item on a shelf is its good and its week of delivery.
-type Model { items: List<(Good, Int)> = [], delivered: List<Good> = [], sold: List<Good> = [] }
+type Model {
+  neighborhood: Neighborhood,
+  week: Int = 0,
+  items: List<(Good, Int)> = [],
+  delivered: List<Good> = [],
+  sold: List<Good> = [],
+  goodwill: List<Int> = List.filled(30, 60),
+  attempts: List<Attempt> = [],
+  visits: Int = 0,
+  supermarket_meals: Int = 0,
+}
 
 fn Model.count(self, good: Good) -> Int { @items.count(item => item.0 == good) }
 
@@ -18,10 +28,10 @@ fn Model.remove_oldest(edit self, good: Good) {
   _ = @items.remove(@items.find_where(item => item.0 == good) else panic("it's on the shelf"))
 }
 
-fn Model.deliver(edit self, plan: Plan, week: Int) {
+fn Model.deliver(edit self, plan: Plan) {
   for good in Good.all {
     for _ in 0..plan.order(good) {
-      @items.push((good, week))
+      @items.push((good, @week))
       @delivered.push(good)
     }
 
@@ -29,57 +39,104 @@ fn Model.deliver(edit self, plan: Plan, week: Int) {
   }
 }
 
-// Fills a basket, and puts it all back if something essential is missing. Returns none then.
-fn Model.shop(edit self, meal: Meal, refuses: [Good]) -> List<Pick>? {
+// Fills a basket, and puts it all back if something essential is missing.
+fn Model.shop(edit self, meal: Meal, refuses: [Good]) -> Outcome {
   before = @items
-  var picks = List<Pick>()
+  var picks = List<Pick>(), missing = List<Good>()
   for need in meal.recipe() {
     acceptable = [need.first_choice] + need.substitutes.filter(good => not refuses.has(good))
     bought = acceptable.filter(good => @count(good) > 0).first()
     if bought is some(good) {
       @remove_oldest(good)
     } else if need.is_essential {
-      @items = before
-      return none
+      missing.push(need.first_choice)
     }
 
     picks.push(Pick { wanted: need.first_choice, bought })
   }
 
+  if not missing.is_empty() {
+    @items = before
+    return :abandoned(missing)
+  }
+
   @sold.append(picks.filter_map(pick => pick.bought))
-  picks
+  :cooked(picks)
+}
+
+fn Model.visit(edit self, household: Size, meals: [Meal]) {
+  @visits += 1
+  for meal in meals {
+    outcome = @shop(meal, @neighborhood.households[household].refuses)
+    var goodwill = @goodwill[household]
+    if outcome is :cooked(picks) {
+      changes = picks.count(pick => pick.bought != pick.wanted)
+      if changes == 0 { goodwill += 4 }
+      if changes >= 2 { goodwill -= 2 }
+    } else {
+      goodwill -= 6
+    }
+
+    @goodwill[household] = max(20, min(goodwill, 100))
+    @attempts.push(Attempt { week: @week, household, meal, outcome })
+  }
+}
+
+fn Model.run_week(edit self, plan: Plan) {
+  @week += 1
+  @deliver(plan)
+  for errand in @neighborhood.errands(@week) {
+    if errand.wanderlust < @goodwill[errand.household] {
+      @visit(errand.household, errand.meals)
+    } else {
+      @supermarket_meals += errand.meals.size
+      @goodwill[errand.household] = min(@goodwill[errand.household] + 3, 100)
+    }
+  }
+
+  week = @week
+  @items.retain(((good, arrived)) => week - arrived + 1 < good.keeps_weeks)
+}
+
+fn expect_agreement(shop: Shop, model: Model) {
+  expect shop.attempts == model.attempts
+  expect shop.goodwill.map(goodwill => Int(goodwill)) == model.goodwill
+  expect (shop.visits, shop.supermarket_meals) == (model.visits, model.supermarket_meals)
+  for good in Good.all {
+    bin = shop.stock.bin(good)
+    expect bin.on_shelf() == model.count(good)
+    expect bin.delivered == model.delivered.count(item => item == good)
+    expect bin.sold == model.sold.count(item => item == good)
+  }
 }
 
 type Share = Int where 0 <= it <= 8
 type Step = share(Good, Share) | order(Good, Share) | run_week
 
 test "the shop agrees with a slow model" (seed: Int, steps: List<Step>) {
-  var shop = Shop.new(seed), plan = aunt.plan_for(seed), model = Model {}
+  var shop = Shop.new(seed), plan = aunt.plan_for(seed)
+  var model = Model { neighborhood: Neighborhood.new(seed) }
   for step in steps.first_items(40) + [Step.run_week] {
     match step {
       :share(good, inches) => plan.share_shelf([(good, inches)]) catch :shelf_too_short(_) {}
       :order(good, count) => plan.set_orders([(good, min(count, plan.capacity(good)))])
       :run_week => {
         shop.run_week(plan)
-        week = shop.weeks_done()
-        model.deliver(plan, week)
-        for attempt in shop.attempts.filter(attempt => attempt.week == week) {
-          refuses = shop.neighborhood.households[attempt.household].refuses
-          match model.shop(attempt.meal, refuses) {
-            some(picks) => expect attempt.outcome == :cooked(picks)
-            none => expect attempt.outcome is :abandoned(_)
-          }
-        }
-
-        model.items.retain(((good, arrived)) => week - arrived + 1 < good.keeps_weeks)
-        for good in Good.all {
-          bin = shop.stock.bin(good)
-          expect bin.on_shelf() == model.count(good)
-          expect bin.delivered == model.delivered.count(item => item == good)
-          expect bin.sold == model.sold.count(item => item == good)
-        }
+        model.run_week(plan)
+        expect_agreement(shop, model)
       }
     }
+  }
+}
+
+// Generated runs are too short for goodwill to reach both of its limits, or for dry goods to spoil.
+test "the shop agrees with the model for a whole year" {
+  plan = each(Plan.empty(), aunt.plan_for(2), full_shelves(Good.all.map(good => (good, 4))))
+  var shop = Shop.new(2), model = Model { neighborhood: Neighborhood.new(2) }
+  for _ in 0..52 {
+    shop.run_week(plan)
+    model.run_week(plan)
+    expect_agreement(shop, model)
   }
 }
 
