@@ -5,6 +5,16 @@ import ./goods { Good }
 // An ingredient. `substitutes` are in order of preference.
 pub data Need { first_choice: Good, substitutes: List<Good>, is_essential: Bool }
 
+pub spec fn Need.accepts(self, good: Good) -> Bool {
+  good == @first_choice or @substitutes.has(good)
+}
+
+// No good appears in two of the needs, even as a substitute, so they never compete for the last
+// item on a shelf.
+pub spec fn share_no_good(needs: [Need]) -> Bool {
+  every good: Good { needs.count(need => need.accepts(good)) <= 1 }
+}
+
 // A meal with no season is cooked all year round.
 pub table Meal   | title: Str       | season: Season? {
   spaghetti      | "spaghetti"      | none
@@ -32,9 +42,9 @@ fn extra(first_choice: Good, substitutes: [Good] = []) -> Need {
   Need { first_choice, substitutes: copy substitutes, is_essential: false }
 }
 
-// No good appears twice in a recipe, even as a substitute, so two of its needs never compete for
-// the last item on a shelf.
 pub fn Meal.recipe(self) -> List<Need> {
+  claim share_no_good(result)
+
   match self {
     :spaghetti => [
       essential(:pasta, [:noodles]),

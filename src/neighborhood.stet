@@ -3,7 +3,7 @@
 import random
 import ./calendar { Season, Week, season_of }
 import ./goods { Good }
-import ./meals { Meal, Need }
+import ./meals { Meal, Need, share_no_good }
 
 const names: List<Text> = [
   "Mrs. Abara", "Mr. Bianchi", "Dr. Chaudhry", "Ms. Delgado", "Mr. Eriksen", "Mrs. Fontaine",
@@ -24,6 +24,7 @@ pub data Household { name: Text, favorites: List<Meal>, refuses: List<Good> }
 
 // The meal's recipe, with only the substitutes that this household accepts.
 pub fn Household.needs(self, meal: Meal) -> List<Need> {
+  claim share_no_good(result)
   claim every need in result {
     every good in need.substitutes { not @refuses.has(good) }
   }

@@ -1,6 +1,6 @@
 // How a household shops for one meal.
 import ./goods { Good }
-import ./meals { Need }
+import ./meals { Need, share_no_good }
 import ./stock { Stock }
 
 // What became of one ingredient. `bought` is none if they did without.
@@ -40,8 +40,44 @@ fn decide(needs: [Need], stock: Stock) -> Outcome {
   :cooked(needs.map(need => Pick { wanted: need.first_choice, bought: choose(need, stock) }))
 }
 
-// No good may appear in two of the needs.
+fn ring_up(picks: [Pick], edit stock: Stock) {
+  proved require every good: Good {
+    picks.count(pick => pick.bought == good) <= stock.bin(good).on_shelf()
+  }
+
+  claim every good: Good {
+    stock.bin(good).sold == (old stock).bin(good).sold + picks.count(pick => pick.bought == good)
+      and stock.bin(good).delivered == (old stock).bin(good).delivered
+      and stock.bin(good).thrown_out == (old stock).bin(good).thrown_out
+  }
+
+  for at, pick in picks {
+    invariant every good: Good {
+      stock.bin(good).sold
+          == (old stock).bin(good).sold + picks[..at].count(done => done.bought == good)
+        and stock.bin(good).delivered == (old stock).bin(good).delivered
+        and stock.bin(good).thrown_out == (old stock).bin(good).thrown_out
+    }
+
+    if pick.bought is some(good) {
+      prove picks[..at].count(done => done.bought == good)
+        < picks.count(done => done.bought == good)
+      stock.sell(good)
+    }
+  }
+}
+
+proof fn fair_picks_are_in_stock(picks: [Pick], needs: [Need], stock: Stock, good: Good) {
+  require share_no_good(needs), picks.size == needs.size
+  require every at, pick in picks { is_fair_pick(pick, needs[at], stock) }
+  claim picks.count(pick => pick.bought == good) <= stock.bin(good).on_shelf()
+
+  prove picks.count(pick => pick.bought == good) <= needs.count(need => need.accepts(good))
+}
+
 pub fn shop_for(needs: [Need], edit stock: Stock) -> Outcome {
+  proved require share_no_good(needs)
+
   // A meal is abandoned exactly when something essential can't be had, and then nothing is bought.
   claim (result is :abandoned(_))
     == any need in needs { need.is_essential and not can_be_met(need, old stock) }
@@ -60,9 +96,13 @@ pub fn shop_for(needs: [Need], edit stock: Stock) -> Outcome {
 
   outcome = decide(needs, stock)
   if outcome is :cooked(picks) {
-    for pick in picks {
-      if pick.bought is some(good) { stock.sell(good) }
+    prove every good: Good {
+      picks.count(pick => pick.bought == good) <= stock.bin(good).on_shelf()
+    } by {
+      fair_picks_are_in_stock(picks, needs, stock, good)
     }
+
+    ring_up(picks, edit stock)
   }
 
   outcome

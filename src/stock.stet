@@ -64,7 +64,13 @@ pub fn Stock.deliver(edit self, good: Good, count: Size, week: Int, capacity: Si
 }
 
 pub fn Stock.sell(edit self, good: Good) {
-  require @has(good)
+  // Nothing is sold from an empty shelf.
+  proved require @has(good)
+  claim every other: Good {
+    @bin(other).sold == (old self).bin(other).sold + (if other == good { 1 } else { 0 })
+      and @bin(other).delivered == (old self).bin(other).delivered
+      and @bin(other).thrown_out == (old self).bin(other).thrown_out
+  }
 
   @bins[Int(good)].sell_oldest()
 }
