@@ -29,6 +29,15 @@ pub fn Household.needs(self, meal: Meal) -> List<Need> {
     every good in need.substitutes { not @refuses.has(good) }
   }
 
+  // Nothing else about the recipe changes.
+  claim result.size == meal.recipe().size and every at, need in meal.recipe() {
+    result[at].first_choice == need.first_choice
+      and result[at].is_essential == need.is_essential
+      and every good: Good {
+        result[at].substitutes.has(good) == (need.substitutes.has(good) and not @refuses.has(good))
+      }
+  }
+
   meal.recipe().map(need => Need {
     ..need,
     substitutes: need.substitutes.filter(good => not @refuses.has(good)),

@@ -26,10 +26,27 @@ pub type Shop {
   pub readonly supermarket_meals: Int = 0,
   pub readonly visits: Int = 0,
   closing_stocks: List<Stock> = [],
+  shelves_found: ProofOnly<List<Stock>> = proof_only([]),  // the stock just before each attempt
 }
   // Every sale was for a meal that somebody went on to cook.
   claim every good: Good {
     @stock.bin(good).sold == @attempts.sum(attempt => attempt.outcome.count_bought(good))
+  }
+
+  // Each outcome is the fair one for the household and the meal that it's recorded under.
+  claim @shelves_found.size == @attempts.size and every at, attempt in @attempts {
+    attempt.household < @neighborhood.households.size
+      and attempt.outcome.is_fair(
+        @neighborhood.households[attempt.household].needs(attempt.meal),
+        @shelves_found[at],
+      )
+  }
+
+  // The shelves that they found lacked all that had been bought before, and nothing bought since.
+  claim every at, found in @shelves_found {
+    at < @attempts.size and every good: Good {
+      found.bin(good).sold == @attempts[..at].sum(attempt => attempt.outcome.count_bought(good))
+    }
   }
 
 pub fn Shop.new(seed: Int) -> Shop {
@@ -79,7 +96,38 @@ fn Shop.change_goodwill(edit self, household: Size, change: Int) {
   @goodwill[household] = (@goodwill[household] + change).clamp(20, 100)
 }
 
+spec fn differ_only_by_sales(stock: Stock, earlier: Stock) -> Bool {
+  every good: Good {
+    stock.bin(good).sold >= earlier.bin(good).sold
+      and stock.bin(good).delivered == earlier.bin(good).delivered
+      and stock.bin(good).thrown_out == earlier.bin(good).thrown_out
+  }
+}
+
+// The record has only grown, and nothing but sales has changed the shelves that people found.
+spec fn Shop.has_only_served_since(self, earlier: Shop) -> Bool {
+  identical(@neighborhood, earlier.neighborhood)
+    and identical(@closing_stocks, earlier.closing_stocks)
+    and earlier.attempts.is_prefix_of(@attempts)
+    and differ_only_by_sales(@stock, earlier.stock)
+    and every at in earlier.shelves_found.size..@shelves_found.size {
+      differ_only_by_sales(@shelves_found[at], earlier.stock)
+    }
+}
+
+fn Shop.serve_meal(edit self, household: Size, meal: Meal, week: Week) {
+  claim @has_only_served_since(old self)
+
+  @shelves_found = proof_only(@shelves_found + [@stock])
+  outcome = shop_for(@neighborhood.households[household].needs(meal), edit @stock)
+  change = goodwill_change(outcome)
+  @attempts.push(Attempt { week, household, meal, outcome })
+  @change_goodwill(household, change)
+}
+
 fn Shop.serve(edit self, errand: Errand, week: Week) {
+  claim @has_only_served_since(old self)
+
   household = errand.household
   if errand.wanderlust >= @goodwill[household] {
     @supermarket_meals += errand.meals.size
@@ -89,18 +137,32 @@ fn Shop.serve(edit self, errand: Errand, week: Week) {
 
   @visits += 1
   for meal in errand.meals {
-    outcome = shop_for(@neighborhood.households[household].needs(meal), edit @stock)
-    change = goodwill_change(outcome)
-    @attempts.push(Attempt { week, household, meal, outcome })
-    @change_goodwill(household, change)
+    invariant @has_only_served_since(old self)
+
+    @serve_meal(household, meal, week)
   }
+}
+
+fn Shop.serve_all(edit self, errands: [Errand], week: Week) {
+  claim @has_only_served_since(old self)
+
+  for errand in errands {
+    invariant @has_only_served_since(old self)
+
+    @serve(errand, week)
+  }
+}
+
+// There's no back room, so a shelf has its leftovers and its order, or else is full.
+spec fn on_shelf_at_opening(good: Good, leftovers: Stock, plan: Plan) -> Int {
+  min(leftovers.bin(good).on_shelf() + plan.order(good), plan.capacity(good))
 }
 
 fn unload_van(edit stock: Stock, plan: Plan, week: Week) {
   // The whole order arrives, and no shelf is left holding more than fits on it.
   claim every good: Good {
     stock.bin(good).delivered == (old stock).bin(good).delivered + plan.order(good)
-      and stock.bin(good).on_shelf() <= plan.capacity(good)
+      and stock.bin(good).on_shelf() == on_shelf_at_opening(good, old stock, plan)
       and stock.bin(good).sold == (old stock).bin(good).sold
   }
 
@@ -114,9 +176,25 @@ pub fn Shop.run_week(edit self, plan: Plan) {
   require not @is_year_over()
   claim every good: Good { @stock.bin(good).on_shelf() <= plan.capacity(good) }
 
+  // Everyone finds what the van left on the shelves, less what has been sold since.
+  claim every at in (old @attempts).size..@attempts.size {
+    every good: Good {
+      @shelves_found[at].bin(good).on_shelf()
+        == on_shelf_at_opening(good, old @stock, plan)
+          - (@shelves_found[at].bin(good).sold - (old @stock).bin(good).sold)
+    }
+  }
+
+  // Neither the neighborhood nor the record of earlier weeks ever changes.
+  claim identical(@neighborhood, old @neighborhood) and (old @attempts).is_prefix_of(@attempts)
+
   week: Week = @weeks_done() + 1
   unload_van(edit @stock, plan, week)
-  for errand in @neighborhood.errands(week) { @serve(errand, week) }
+  @serve_all(@neighborhood.errands(week), week)
+
+  // Sales only make room.
+  prove every good: Good { @stock.bin(good).on_shelf() <= plan.capacity(good) }
+
   @stock.throw_out_spoiled(week)
   @closing_stocks.push(@stock)
 }

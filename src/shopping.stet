@@ -28,6 +28,17 @@ spec fn is_fair_pick(pick: Pick, need: Need, stock: Stock) -> Bool {
   }
 }
 
+// Whether this is what should become of a meal with those needs, given what's on the shelves.
+pub spec fn Outcome.is_fair(self, needs: [Need], stock: Stock) -> Bool {
+  unmet = needs.filter(need => need.is_essential and not can_be_met(need, stock))
+  match self {
+    :abandoned(missing) => unmet.size > 0 and missing == unmet.map(need => need.first_choice)
+    :cooked(picks) => unmet.size == 0
+      and picks.size == needs.size
+      and every at, pick in picks { is_fair_pick(pick, needs[at], stock) }
+  }
+}
+
 fn choose(need: Need, stock: Stock) -> Good? {
   if stock.has(need.first_choice) { return need.first_choice }
   need.substitutes.first_where(good => stock.has(good))
@@ -35,6 +46,8 @@ fn choose(need: Need, stock: Stock) -> Good? {
 
 // Looks over the shelves for the whole meal, before anything is taken from them.
 fn decide(needs: [Need], stock: Stock) -> Outcome {
+  claim result.is_fair(needs, stock)
+
   missing = needs.filter(need => need.is_essential and choose(need, stock) is none)
   if not missing.is_empty() { return :abandoned(missing.map(need => need.first_choice)) }
   :cooked(needs.map(need => Pick { wanted: need.first_choice, bought: choose(need, stock) }))
@@ -89,9 +102,14 @@ pub fn shop_for(needs: [Need], edit stock: Stock) -> Outcome {
       and every at, pick in picks { is_fair_pick(pick, needs[at], old stock) }
   }
 
-  // The register rings up exactly what they picked.
+  // This has both rules in the form that the shop's record keeps, and says what was missing.
+  claim result.is_fair(needs, old stock)
+
+  // The register rings up exactly what they picked, and nothing else leaves the shelf.
   claim every good: Good {
     stock.bin(good).sold == (old stock).bin(good).sold + result.count_bought(good)
+      and stock.bin(good).delivered == (old stock).bin(good).delivered
+      and stock.bin(good).thrown_out == (old stock).bin(good).thrown_out
   }
 
   outcome = decide(needs, stock)

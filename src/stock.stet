@@ -77,5 +77,11 @@ pub fn Stock.sell(edit self, good: Good) {
 
 // Throws out whatever can't be sold after this week.
 pub fn Stock.throw_out_spoiled(edit self, week: Int) {
+  claim every good: Good {
+    @bin(good).on_shelf() <= (old self).bin(good).on_shelf()
+      and @bin(good).delivered == (old self).bin(good).delivered
+      and @bin(good).sold == (old self).bin(good).sold
+  }
+
   for edit bin in @bins { bin.throw_out_spoiled(week) }
 }
