@@ -105,8 +105,15 @@ fn Neighborhood.appeal(self, meal: Meal, household: Household, week: Week) -> F6
 
 // Every household's errand for the week, in the order in which they set out.
 pub fn Neighborhood.errands(self, week: Week) -> List<Errand> {
+  // Each household sets out exactly once.
+  claim result.size == @households.size and result.all_distinct(errand => errand.household)
+  claim every errand in result { errand.household < @households.size }
+
   var rng = random.stream(@seed, week), errands = List<Errand>()
   for at, household in @households {
+    invariant errands.size == at
+      and every earlier, errand in errands { errand.household == earlier }
+
     count = rng.between(2, 3)
     meals = draw_meals(edit rng, count, meal => @appeal(meal, household, week))
     errands.push(Errand { household: at, meals, wanderlust: rng.below(100) })

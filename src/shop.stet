@@ -18,6 +18,33 @@ const forgiveness_per_week_away = 3
 // One meal that a household came in to shop for.
 pub data Attempt { week: Week, household: Size, meal: Meal, outcome: Outcome }
 
+// What each attempt is recorded under: its week, its household and its meal.
+spec fn headings(attempts: [Attempt]) -> [(Week, Size, Meal)] {
+  attempts.map(attempt => (attempt.week, attempt.household, attempt.meal))
+}
+
+// What a visit should be recorded under.
+spec fn headings_for(errand: Errand, week: Week) -> [(Week, Size, Meal)] {
+  errand.meals.map(meal => (week, errand.household, meal))
+}
+
+spec fn comes_here(errand: Errand, goodwill: [Goodwill]) -> Bool {
+  errand.household < goodwill.size and errand.wanderlust < goodwill[errand.household]
+}
+
+// Every meal of every household that comes, in order.
+spec fn headings_for_week(
+  errands: [Errand],
+  goodwill: [Goodwill],
+  week: Week,
+) -> [(Week, Size, Meal)] {
+  errands.flat_map(errand => if comes_here(errand, goodwill) {
+    headings_for(errand, week)
+  } else {
+    []
+  })
+}
+
 pub type Shop {
   pub readonly neighborhood: Neighborhood,
   pub readonly stock: Stock,
@@ -96,6 +123,11 @@ fn Shop.change_goodwill(edit self, household: Size, change: Int) {
   @goodwill[household] = (@goodwill[household] + change).clamp(20, 100)
 }
 
+spec fn differ_only_at(household: Size, goodwill: [Goodwill], earlier: [Goodwill]) -> Bool {
+  goodwill.size == earlier.size
+    and every other, value in goodwill { other == household or value == earlier[other] }
+}
+
 spec fn differ_only_by_sales(stock: Stock, earlier: Stock) -> Bool {
   every good: Good {
     stock.bin(good).sold >= earlier.bin(good).sold
@@ -117,6 +149,8 @@ spec fn Shop.has_only_served_since(self, earlier: Shop) -> Bool {
 
 fn Shop.serve_meal(edit self, household: Size, meal: Meal, week: Week) {
   claim @has_only_served_since(old self)
+  claim headings(@attempts) == headings(old @attempts) + [(week, household, meal)]
+  claim differ_only_at(household, @goodwill, old @goodwill)
 
   @shelves_found = proof_only(@shelves_found + [@stock])
   outcome = shop_for(@neighborhood.households[household].needs(meal), edit @stock)
@@ -127,6 +161,10 @@ fn Shop.serve_meal(edit self, household: Size, meal: Meal, week: Week) {
 
 fn Shop.serve(edit self, errand: Errand, week: Week) {
   claim @has_only_served_since(old self)
+  claim headings(@attempts)
+    == headings(old @attempts)
+      + (if comes_here(errand, old @goodwill) { headings_for(errand, week) } else { [] })
+  claim differ_only_at(errand.household, @goodwill, old @goodwill)
 
   household = errand.household
   if errand.wanderlust >= @goodwill[household] {
@@ -136,18 +174,28 @@ fn Shop.serve(edit self, errand: Errand, week: Week) {
   }
 
   @visits += 1
-  for meal in errand.meals {
+  for at, meal in errand.meals {
     invariant @has_only_served_since(old self)
+    invariant headings(@attempts) == headings(old @attempts) + headings_for(errand, week)[..at]
+    invariant differ_only_at(household, @goodwill, old @goodwill)
 
     @serve_meal(household, meal, week)
   }
 }
 
 fn Shop.serve_all(edit self, errands: [Errand], week: Week) {
+  proved require errands.all_distinct(errand => errand.household)
   claim @has_only_served_since(old self)
+  claim headings(@attempts)
+    == headings(old @attempts) + headings_for_week(errands, old @goodwill, week)
 
-  for errand in errands {
+  for at, errand in errands {
     invariant @has_only_served_since(old self)
+    invariant headings(@attempts)
+      == headings(old @attempts) + headings_for_week(errands[..at], old @goodwill, week)
+    invariant every later in at..errands.size {
+      comes_here(errands[later], @goodwill) == comes_here(errands[later], old @goodwill)
+    }
 
     @serve(errand, week)
   }
@@ -175,6 +223,12 @@ fn unload_van(edit stock: Stock, plan: Plan, week: Week) {
 pub fn Shop.run_week(edit self, plan: Plan) {
   require not @is_year_over()
   claim every good: Good { @stock.bin(good).on_shelf() <= plan.capacity(good) }
+
+  // Those who come shop once for each meal that they had in mind, and nothing else is recorded.
+  claim @weeks_done() == old @weeks_done() + 1
+  claim headings(@attempts)
+    == headings(old @attempts)
+      + headings_for_week(@neighborhood.errands(@weeks_done()), old @goodwill, @weeks_done())
 
   // Everyone finds what the van left on the shelves, less what has been sold since.
   claim every at in (old @attempts).size..@attempts.size {
