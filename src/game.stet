@@ -69,6 +69,14 @@ pub fn Game.respond(edit self, line: Str) -> Text {
 }
 
 fn Game.obey(edit self, command: Command) -> Text {
+  // A command that's refused changes nothing.
+  claim if fails { identical(self, old self) }
+
+  // Only opening changes the shop, so neither a chat nor a slip that's undone affects what's sold.
+  claim command is :open(_) or identical(@shop, old @shop)
+  claim command is :share_shelf(_) | :order(_) or identical(@plan, old @plan)
+  claim command is :chat or identical(@notebook, old @notebook)
+
   match command {
     :show_shelf => shelf_view.whole_shelf(@plan, @shop.stock)
     :share_shelf(shares) => {

@@ -11,6 +11,11 @@ pub type Plan { slots: [Slot; good_count] }
   // No more shelf is shared out than there is.
   claim @slots.sum(slot => slot.inches) <= shelf_inches
 
+  // No order is larger than its shelf holds.
+  claim every good: Good {
+    @slots[Int(good)].order <= @slots[Int(good)].inches * good.per_inch
+  }
+
 pub type Refusal = shelf_too_short(by_inches: Int) | order_too_large(Good, capacity: Int)
 
 pub fn Plan.empty() -> Plan { Plan { slots: [Slot {}; good_count] } }
@@ -29,6 +34,18 @@ pub fn Plan.free_inches(self) -> Int { shelf_inches - @slots.sum(slot => slot.in
 pub fn Plan.share_shelf(edit self, shares: [(Good, Inches)]) {
   claim if fails { identical(self, old self) }
 
+  // Each good that's named gets its share, and the others keep their shares and their orders.
+  claim if succeeds {
+    every good: Good {
+      if shares.any(share => share.0 == good) {
+        shares.has((good, @inches(good)))
+          and @order(good) == min((old self).order(good), @capacity(good))
+      } else {
+        @slots[Int(good)] == (old @slots)[Int(good)]
+      }
+    }
+  }
+
   var slots = @slots
   for (good, inches) in shares {
     slots[Int(good)] = Slot { inches, order: min(@order(good), inches * good.per_inch) }
@@ -41,6 +58,19 @@ pub fn Plan.share_shelf(edit self, shares: [(Good, Inches)]) {
 
 pub fn Plan.set_orders(edit self, orders: [(Good, Size)]) {
   claim if fails { identical(self, old self) }
+  claim fails == orders.any(order => order.1 > (old self).capacity(order.0))
+
+  // Each good that's named gets its order, and nothing else changes.
+  claim if succeeds {
+    every good: Good {
+      @inches(good) == (old self).inches(good)
+        and if orders.any(order => order.0 == good) {
+          orders.has((good, @order(good)))
+        } else {
+          @order(good) == (old self).order(good)
+        }
+    }
+  }
 
   for (good, count) in orders {
     if count > @capacity(good) { fail Refusal.order_too_large(good, @capacity(good)) }
