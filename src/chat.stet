@@ -28,9 +28,22 @@ fn Notebook.last_heard(self, household: Size) -> Int {
   @stories.last_where(story => story.household == household)?.week else 0
 }
 
+spec fn visit_in(attempts: [Attempt], week: Int, household: Size) -> [Attempt] {
+  attempts.filter(attempt => attempt.week == week).filter(attempt => attempt.household == household)
+}
+
 // Talks to some of last week's customers, starting with those you've gone longest without.
 pub fn Notebook.chat(edit self, shop: Shop) -> List<Story> {
   claim if fails { identical(self, old self) }
+
+  // Each story is all that the shop recorded of one visit last week, and goes in the notebook.
+  claim if succeeds {
+    @stories == old @stories + result and result.size > 0 and every story in result {
+      story.week == shop.weeks_done()
+        and story.attempts.size > 0
+        and story.attempts == visit_in(shop.attempts, story.week, story.household)
+    }
+  }
 
   week = shop.weeks_done()
   if week == 0 { fail NoChat.not_open_yet }
@@ -42,6 +55,7 @@ pub fn Notebook.chat(edit self, shop: Shop) -> List<Story> {
   if visitors.is_empty() { fail NoChat.nobody_left }
 
   visitors.sort_by(household => @last_heard(household))
+  prove every household in visitors { attempts.any(attempt => attempt.household == household) }
   stories = visitors.first_items(households_per_hour).map(household => Story {
     week,
     household,

@@ -1,6 +1,6 @@
 // Adds up what people came in for, and what became of each want.
 import ./goods { Good }
-import ./shop { Attempt }
+import ./shop { Attempt, Shop }
 import ./shopping { Pick }
 
 // The demand for one good.
@@ -28,9 +28,25 @@ fn Demand.add_pick(edit self, pick: Pick, good: Good) {
   }
 }
 
+spec fn count_picks(attempts: [Attempt], matches: fn(Pick) -> Bool) -> Int {
+  attempts.sum(attempt => if attempt.outcome is :cooked(picks) { picks.count(matches) } else { 0 })
+}
+
 pub fn demand_for(good: Good, attempts: [Attempt]) -> Demand {
   // Each sale is counted once, as a first choice or as a substitute.
   claim result.got + result.stood_in == attempts.sum(attempt => attempt.outcome.count_bought(good))
+
+  // Each want is counted under what became of it.
+  claim result.got == count_picks(attempts, pick => pick.wanted == good and pick.bought == good)
+  claim result.swapped == count_picks(
+    attempts,
+    pick => pick.wanted == good and pick.bought is some(other) and other != good,
+  )
+  claim result.went_without
+    == count_picks(attempts, pick => pick.wanted == good and pick.bought is none)
+  claim result.gave_up == attempts
+    .filter(attempt => attempt.outcome is :abandoned(_))
+    .sum(attempt => attempt.meal.recipe().count(need => need.first_choice == good))
 
   var demand = Demand {}
   for attempt in attempts {
@@ -42,6 +58,11 @@ pub fn demand_for(good: Good, attempts: [Attempt]) -> Demand {
   }
 
   demand
+}
+
+// The report's account of why a good was bought adds up to what the register says.
+pub proof fn demand_explains_every_sale(shop: Shop, good: Good) {
+  claim demand_for(good, shop.attempts).sold() == shop.stock.bin(good).sold
 }
 
 // Every good with its demand, most wanted first.
