@@ -39,6 +39,12 @@ test "opening for several weeks is the same as opening for each" {
   expect at_once.prompt() == "-- Week 15 of 52, summer. What now?"
 }
 
+test "the register goes back to week 1, however late in the year" {
+  var game = Game.new(3)
+  tape = tape_in(game.respond("open 51"))
+  expect game.respond("register") == tape
+}
+
 test "the year ends after week 52" {
   var game = Game.new(3)
   _ = game.respond("open 51")
@@ -181,6 +187,15 @@ test "you see how many households came in" {
   visitors = Set.of(game.shop.attempts.map(attempt => attempt.household)).size
   expect reply.ends_with("\n\n{visitors} of the 30 households came in.")
   expect footfall(35, weeks: 2) == "About 18 of the 30 households came in each week."
+}
+
+test "the count of households is for just the weeks that were opened" {
+  var game = Game.new(1)
+  _ = game.respond("open 51")
+  reply = game.respond("open 4")
+  last_week = game.shop.attempts.filter(attempt => attempt.week == 52)
+  visitors = Set.of(last_week.map(attempt => attempt.household)).size
+  expect reply.contains("\n\n{visitors} of the 30 households came in.")
 }
 
 type Verb = shelf | order | open | register | chat | notes | recipes | help

@@ -31,3 +31,16 @@ test "an empty shop still pays rent" {
       Profit: -$90.00
       """
 }
+
+test "only the period's own waste is listed, largest first" {
+  var stock = Stock.new()
+  stock.deliver(:bread, 5, week: 1, capacity: 9)
+  stock.throw_out_spoiled(week: 1)
+  before = copy stock
+
+  stock.deliver(:bread, 1, week: 2, capacity: 9)
+  stock.deliver(:beef, 2, week: 2, capacity: 9)
+  stock.throw_out_spoiled(week: 2)
+  expect waste(Period { first_week: 2, last_week: 2, before, after: stock })
+    == "Thrown out: 2 beef and 1 bread."
+}

@@ -224,13 +224,15 @@ pub fn Shop.run_week(edit self, plan: Plan) {
   require not @is_year_over()
   claim every good: Good { @stock.bin(good).on_shelf() <= plan.capacity(good) }
 
+  // The week's books close on the stock as it's left.
+  claim identical(@closing_stocks, old @closing_stocks + [@stock])
+
   // All that was ordered is delivered.
   claim every good: Good {
     @stock.bin(good).delivered == (old @stock).bin(good).delivered + plan.order(good)
   }
 
   // Those who come shop once for each meal that they had in mind, and nothing else is recorded.
-  claim @weeks_done() == old @weeks_done() + 1
   claim headings(@attempts)
     == headings(old @attempts)
       + headings_for_week(@neighborhood.errands(@weeks_done()), old @goodwill, @weeks_done())

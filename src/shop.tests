@@ -140,6 +140,27 @@ test "the shop agrees with the model for a whole year" {
   }
 }
 
+test "the books since any week have that period's sales, and account for its deliveries" {
+  plan = aunt.plan_for(2)
+  var shop = Shop.new(2), openings = List<Stock>()
+  for _ in 0..6 {
+    openings.push(shop.stock)
+    shop.run_week(plan)
+  }
+
+  for weeks_before, opening in openings {
+    books = shop.books_since(weeks_before + 1)
+    picks = shop.attempts
+      .filter(attempt => attempt.week > weeks_before)
+      .flat_map(attempt => if attempt.outcome is :cooked(basket) { basket } else { [] })
+    for good in Good.all {
+      expect books.sold(good) == picks.count(pick => pick.bought == good)
+      expect opening.bin(good).on_shelf() + (6 - weeks_before) * plan.order(good)
+        == books.sold(good) + books.thrown_out(good) + shop.stock.bin(good).on_shelf()
+    }
+  }
+}
+
 test "however the shop is run, the same meals are shopped for, here or at the supermarket" {
   plan = each(Plan.empty(), aunt.plan_for(7), full_shelves(Good.all.map(good => (good, 4))))
   var shop = Shop.new(7), planned = 0
