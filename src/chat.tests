@@ -16,6 +16,8 @@ test "people say what they found, what they made do with and what they gave up" 
   expect said(:cooked([eggs])) == "You had everything for omelets."
   expect said(:cooked([eggs, butter, feta]))
     == "I made omelets, but with margarine instead of butter and no feta."
+  expect said(:cooked([eggs, butter])) == "I made omelets, but with margarine instead of butter."
+  expect said(:cooked([eggs, feta])) == "I made omelets, but with no feta."
   expect said(:abandoned([:eggs, :butter])) == "I gave up on omelets: you had no eggs or butter."
 }
 
