@@ -32,3 +32,7 @@ test "weeks are counted from 1" {
   expect parse("register 4") == :register(4)
   expect complaint("open {each("0", "-1", "all", "1 2")}") == "Give a number of weeks, such as 4."
 }
+
+test "with no goods named, the shelf is shown" {
+  expect parse(each("shelf", "order")) == :show_shelf
+}
