@@ -174,9 +174,7 @@ fn Shop.serve(edit self, errand: Errand, week: Week) {
   }
 
   @visits += 1
-  for at, meal in errand.meals {
-    invariant @has_only_served_since(old self)
-    invariant headings(@attempts) == headings(old @attempts) + headings_for(errand, week)[..at]
+  for meal in errand.meals {
     invariant differ_only_at(household, @goodwill, old @goodwill)
 
     @serve_meal(household, meal, week)

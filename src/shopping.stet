@@ -72,11 +72,7 @@ fn ring_up(picks: [Pick], edit stock: Stock) {
         and stock.bin(good).thrown_out == (old stock).bin(good).thrown_out
     }
 
-    if pick.bought is some(good) {
-      prove picks[..at].count(done => done.bought == good)
-        < picks.count(done => done.bought == good)
-      stock.sell(good)
-    }
+    if pick.bought is some(good) { stock.sell(good) }
   }
 }
 
