@@ -31,21 +31,49 @@ shortened, as in `marg`.
 
 ## What's proved
 
-- For each good, the items delivered always equal those on the shelf, sold and thrown out.
-- A household buys its first choice whenever it's on the shelf. Otherwise it buys a listed
-  substitute if one is there, and the list never has a good that the household refuses.
-- A meal is abandoned exactly when an essential ingredient and its substitutes are all missing, and
-  then the stock doesn't change. Every sale belongs to a meal that was cooked.
-- No more than 96 inches are shared out, and after a delivery and at a week's end no good has more
-  on the shelf than fits.
-- The tally behind the report counts each sale once, as a first choice or a substitute.
+These hold for every seed and every way of playing. Each says where its proof stops.
+
+- **The counts agree.** For each good, the items delivered always equal those on the shelf, sold and
+  thrown out. Each week's whole order is delivered, and nothing is sold from an empty shelf, since
+  no two ingredients of a meal can call for the same good. That goods spoil on time, and that the
+  oldest go first, is only tested.
+- **Substitutes.** In every meal that the shop records as cooked, the household bought each first
+  choice that was on the shelf at its turn. Otherwise it bought one of the recipe's substitutes that
+  it doesn't refuse, if any was there. That it's the best of those is only tested.
+- **Abandoned meals.** A meal is abandoned exactly when an essential ingredient is missing, along
+  with all of its substitutes that the household accepts, and then the stock doesn't change. The
+  record names just those ingredients. Every sale belongs to a meal that was cooked.
+- **The week's record.** Each household that comes shops once for each meal that it had in mind,
+  and the outcome is recorded under that week, household and meal. Nothing else is recorded, and
+  earlier weeks are never rewritten. Who comes is settled by the goodwill that the week began with.
+  How goodwill rises and falls is only tested.
+- **The neighborhood.** No week changes it, and the meals in mind depend only on it and the week's
+  number. That it's made from your seed, and what it likes, is only tested.
+- **The shelf.** No more than 96 inches are shared out, and no order is larger than its shelf holds.
+  After a delivery and at a week's end, no good has more on the shelf than fits. A new share or
+  order is applied to the goods that it names and no others, and an order is refused only if it
+  won't fit. How much fits on a share, and that shares which fit are accepted, is only tested.
+- **Commands.** One that's refused changes nothing. Only `open` changes the shop, so a chat can't
+  affect what anyone buys. Reading a typed line as a command is only tested.
+- **Chat.** Each story holds all that the shop recorded of one household's visit last week, and
+  nothing else. Choosing the households, and putting their names and stories in words, is only
+  tested.
+- **The tally behind the notes and the report.** Of the meals that it's given, it counts each want
+  under what became of it, and each sale once, as a first choice or a substitute. Over the whole
+  record, its sales equal the stock's. Which meals it's given, and the printed tables, are only
+  tested.
 
 ## What's only tested
 
-- That a week hands each household its own recipes, spoils goods on time and sells the oldest first.
-  These are compared with a slow model of the shop.
-- The rest of the report's figures, the money, what's said in a chat, and all that's printed.
-- That a seed gives the same meals however you play, and that listening earns more than following
-  the register.
+- A slow model of the shop runs its own weeks, and has to agree on every outcome, every count and
+  each household's goodwill. That covers spoiling, the choice among substitutes, and forgiveness.
+- The figures in the register, the notes and the report are worked out again from the shop's record.
+  Exact examples keep each under its own heading, and cover the money and the report's findings.
+- "Had you changed nothing" is compared with a second game in which nothing is changed.
+- Listening earns more than following the register.
+- Whatever is typed, the game goes on to its report or is quit.
 
-That nothing is sold from an empty shelf is checked on every sale.
+## What's checked at run time
+
+Indexes, overflow, and that no week is opened after the year has ended. A failure there would stop
+the game. The proofs are about calls that return, so they don't rule one out.
