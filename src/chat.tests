@@ -98,3 +98,30 @@ test parting_words {
   84 => ""
   85 => " I hardly shop anywhere else."
 }
+
+// What a household would say of the last of so many weeks under Aunt Vera's plan, and the number of
+// those weeks in which it came in.
+fn interview(seed: Int, weeks: Size, household: Size) -> (Text, Int) {
+  var shop = Shop.new(seed)
+  plan = aunt.plan_for(seed)
+  for _ in 0..weeks { shop.run_week(plan) }
+  attempts = shop.attempts.filter(attempt => attempt.household == household)
+  story = Story {
+    week: weeks,
+    household,
+    attempts: attempts.filter(attempt => attempt.week == weeks),
+  }
+
+  expect not story.attempts.is_empty()
+  (story.told(shop), Set.of(attempts.map(attempt => attempt.week)).size)
+}
+
+test "someone who has come in every week doesn't speak of going to the supermarket" {
+  (words, visits) = interview(seed: 2, weeks: 2, household: 22)
+  expect visits == 2 and not words.contains("supermarket")
+}
+
+test "someone who has mostly stayed away doesn't claim to shop only here" {
+  (words, visits) = interview(seed: 5, weeks: 12, household: 14)
+  expect visits == 5 and not words.contains("anywhere")
+}
