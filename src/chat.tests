@@ -1,4 +1,5 @@
 import ./aunt
+import ./calendar { Week }
 import ./meals { Meal }
 import ./plan { Plan }
 import ./shopping { Outcome, Pick }
@@ -124,4 +125,74 @@ test "someone who has come in every week doesn't speak of going to the supermark
 test "someone who has mostly stayed away doesn't claim to shop only here" {
   (words, visits) = interview(seed: 5, weeks: 12, household: 14)
   expect visits == 5 and not words.contains("anywhere")
+}
+
+fn items_in(list: Str) -> List<Text> {
+  list.replace(" and ", ", ").replace(" or ", ", ").split_text(", ").map(item => "{item}")
+}
+
+// `change` is "no feta", or "margarine instead of butter".
+fn was_made(change: Str, picks: [Pick]) -> Bool {
+  picks.any(pick => match pick.bought {
+    none => change == "no {pick.wanted.name}"
+    some(good) => good != pick.wanted and change == "{good.name} instead of {pick.wanted.name}"
+  })
+}
+
+fn is_true_of_visit(sentence: Str, visit: [Attempt]) -> Bool {
+  if sentence.strip_prefix("You had everything for ") is some(titles) {
+    return items_in(titles).all(
+      title => visit.any(
+        attempt => attempt.meal.title == title
+          and attempt.outcome is :cooked(picks)
+          and picks.all(pick => pick.bought == pick.wanted)
+      )
+    )
+  }
+
+  visit.any(attempt => match attempt.outcome {
+    :abandoned(missing) => sentence.strip_prefix("I gave up on {attempt.meal.title}: you had no ")
+        is some(goods)
+      and items_in(goods).all(name => missing.any(good => good.name == name))
+    :cooked(picks) => sentence.strip_prefix("I made {attempt.meal.title}, but with ")
+        is some(changes)
+      and items_in(changes).all(change => was_made(change, picks))
+  })
+}
+
+// `history` has all that the speaker has shopped for here. A sentence of a new kind counts as false
+// until it's given a meaning.
+fn is_true(sentence: Str, history: [Attempt], week: Week) -> Bool {
+  lately = min(week, 8)
+  weeks_here = Set.of(history.map(attempt => attempt.week)).count(came => came > week - lately)
+  weeks_away = lately - weeks_here
+  match sentence {
+    "To be honest, I mostly go to the supermarket now" => weeks_away > weeks_here
+    "I hardly shop anywhere else" => weeks_here >= 7 * weeks_away
+    else => is_true_of_visit(sentence, history.filter(attempt => attempt.week == week))
+  }
+}
+
+test "the shop's record bears out every sentence that a customer says" (
+  seed: Int,
+  week: Week,
+  stocks_everything: Bool,
+) {
+  var shop = Shop.new(seed), plan = aunt.plan_for(seed)
+  if stocks_everything {
+    plan.share_shelf(Good.all.map(good => (good, if good.per_inch == 2 { 6 } else { 4 })))
+    plan.set_orders(Good.all.map(good => (good, plan.capacity(good))))
+  }
+
+  for _ in 0..week { shop.run_week(plan) }
+  for household in 0..30 {
+    history = shop.attempts.filter(attempt => attempt.household == household)
+    story = Story { week, household, attempts: history.filter(attempt => attempt.week == week) }
+    if story.attempts.is_empty() { continue }
+
+    speech = story.told(shop).replace("\n    ", " ")
+    words = speech.split('"').get(1) else panic("their words are in quotes")
+    sentences = words.trim_suffix(".").split_text(". ")
+    expect sentences.filter(sentence => not is_true(sentence, history, week)) == []
+  }
 }
