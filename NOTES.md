@@ -30,6 +30,8 @@
 - Once a year, for eight weeks, a cooking show makes the least popular dish a common one.
 - There are two hours for chat each week. They go to those you've gone longest without hearing
   from, and chatting doesn't change what anyone buys.
+- A customer who has gone off the shop says so only after staying away for more than half of the
+  last eight weeks. A loyal one says so only after missing at most one week in eight.
 - Profit is takings, less the cost of what was sold or thrown out, less $90 a week in rent. Wages
   for chats come off only in the year's report. You can't go bankrupt.
 - "Came in for" counts every first choice of every meal that was shopped for here, even an

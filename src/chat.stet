@@ -6,6 +6,7 @@ import ./shop { Attempt, Goodwill, Shop }
 pub const hourly_wage: Usd = 8  // for someone to mind the till
 pub const spare_hours_per_week = 2
 const households_per_hour = 4
+const weeks_in_a_habit = 8
 
 // What one household said about its visit in one week.
 pub data Story { week: Int, household: Size, attempts: List<Attempt> }
@@ -99,14 +100,21 @@ fn describe(attempts: [Attempt]) -> Text {
   sentences.join(" ")
 }
 
-table parting_words(goodwill: Goodwill) -> Str {
-  20..=40  => " To be honest, I mostly go to the supermarket now."
-  85..=100 => " I hardly shop anywhere else."
-  else     => ""
+// Goodwill is only a chance of coming, so people speak of a habit only if they've kept it lately.
+fn parting_words(goodwill: Goodwill, weeks_here: Int, weeks_away: Int) -> Str {
+  if goodwill <= 40 and weeks_away > weeks_here {
+    " To be honest, I mostly go to the supermarket now."
+  } else if goodwill >= 85 and weeks_away * 7 <= weeks_here {
+    " I hardly shop anywhere else."
+  } else {
+    ""
+  }
 }
 
 pub fn Story.told(self, shop: Shop) -> Text {
   name = shop.neighborhood.households[@household].name
-  words = describe(@attempts) + parting_words(shop.goodwill[@household])
-  paragraph("{name}: \"{words}\"", indent: "    ")
+  weeks = min(@week, weeks_in_a_habit)
+  weeks_here = shop.visits_since(@week - weeks + 1, @household)
+  parting = parting_words(shop.goodwill[@household], weeks_here, weeks_away: weeks - weeks_here)
+  paragraph("{name}: \"{describe(@attempts)}{parting}\"", indent: "    ")
 }

@@ -94,10 +94,13 @@ test "an hour goes to the customers you've gone longest without hearing from" (s
 }
 
 test parting_words {
-  40 => " To be honest, I mostly go to the supermarket now."
-  41 => ""
-  84 => ""
-  85 => " I hardly shop anywhere else."
+  40, 3, 5 => " To be honest, I mostly go to the supermarket now."
+  41, 3, 5 => ""
+  20, 4, 4 => ""
+  84, 7, 1 => ""
+  85, 7, 1 => " I hardly shop anywhere else."
+  99, 6, 1 => ""
+  99, 3, 0 => " I hardly shop anywhere else."
 }
 
 // What a household would say of the last of so many weeks under Aunt Vera's plan, and the number of

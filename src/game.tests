@@ -85,10 +85,16 @@ fn speeches_in(reply: Str) -> List<(Text, Text)> {
   speeches
 }
 
-test "whoever is named in a chat speaks of their own meals, and their own goodwill" {
-  var game = Game.new(2), all_words = ""
+test "whoever is named in a chat speaks of their own meals, and their own habits" {
+  var game = Game.new(2), all_words = "", came_in = List.filled(30, List<Bool>())
   for week in 1..=30 {
     _ = game.respond("open")
+    for household in 0..30 {
+      came_in[household].push(
+        game.shop.attempts.any(attempt => attempt.week == week and attempt.household == household)
+      )
+    }
+
     speeches = speeches_in(game.respond("chat"))
     expect Set.of(speeches.map(speech => speech.0)).size == 4
     for (name, words) in speeches {
@@ -102,8 +108,13 @@ test "whoever is named in a chat speaks of their own meals, and their own goodwi
         expect words.contains("gave up on {meal.title}") == (outcome is some(:abandoned(_)))
       }
 
-      expect words.contains("go to the supermarket") == (game.shop.goodwill[speaker] <= 40)
-      expect words.contains("hardly shop anywhere else") == (game.shop.goodwill[speaker] >= 85)
+      goodwill = game.shop.goodwill[speaker]
+      lately = came_in[speaker].last_items(8)
+      weeks_away = lately.count(came => not came)
+      expect words.contains("go to the supermarket")
+        == (goodwill <= 40 and 2 * weeks_away > lately.size)
+      expect words.contains("hardly shop anywhere else")
+        == (goodwill >= 85 and 8 * weeks_away <= lately.size)
       all_words.add(words)
     }
   }

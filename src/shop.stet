@@ -107,6 +107,13 @@ pub fn Shop.books_since(self, first_week: Int) -> Period {
   }
 }
 
+// The number of weeks in which a household came in, from that week until now.
+pub fn Shop.visits_since(self, first_week: Int, household: Size) -> Size {
+  theirs =
+    @attempts.filter(attempt => attempt.household == household and attempt.week >= first_week)
+  Set.of(theirs.map(attempt => attempt.week)).size
+}
+
 // Nobody complains, but they remember.
 fn goodwill_change(outcome: Outcome) -> Int {
   match outcome {
