@@ -1,5 +1,6 @@
 import ./aunt
 import ./calendar { Week }
+import ./demand { demand_for }
 import ./meals { Meal }
 import ./plan { Plan }
 import ./shopping { Outcome, Pick }
@@ -91,6 +92,27 @@ test "an hour goes to the customers you've gone longest without hearing from" (s
 
     for household in told { heard_in_week[household] = week }
   }
+}
+
+fn percent_who_got(good: Good, attempts: [Attempt]) -> Int {
+  demand = demand_for(good, attempts)
+  100 * demand.got / demand.wanted()
+}
+
+test "the first week's chats don't hide that the tomatoes ran out" {
+  var heard = List<Attempt>(), happened = List<Attempt>()
+  for seed in 1..=40 {
+    var shop = Shop.new(seed), notebook = Notebook.new()
+    shop.run_week(aunt.plan_for(seed))
+    for _ in 0..2 {
+      heard += notebook.chat(shop).flat_map(story => story.attempts)
+    }
+
+    happened += shop.attempts
+  }
+
+  expect percent_who_got(:tomatoes, happened) < 50
+  expect (percent_who_got(:tomatoes, heard) - percent_who_got(:tomatoes, happened)).abs() <= 10
 }
 
 test parting_words {
