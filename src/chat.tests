@@ -115,6 +115,35 @@ test "the first week's chats don't hide that the tomatoes ran out" {
   expect (percent_who_got(:tomatoes, heard) - percent_who_got(:tomatoes, happened)).abs() <= 10
 }
 
+// Early customers find full shelves and late ones find gaps, so more of either would mislead.
+// mislead.
+test "however you space your chats, you hear from early and late customers alike" {
+  hours = each(1, 2)
+  weeks_apart = each(1, 2, 6)
+  var heard_by_third = [0, 0, 0]
+  for seed in 1..=60 {
+    var shop = Shop.new(seed), notebook = Notebook.new()
+    plan = aunt.plan_for(seed)
+    for week in 1..=6 {
+      shop.run_week(plan)
+      if week % weeks_apart != 0 { continue }
+
+      var queue =
+        shop.attempts.filter(attempt => attempt.week == week).map(attempt => attempt.household)
+      queue.dedup()
+      for _ in 0..hours {
+        for story in notebook.chat(shop) catch :nobody_left { [] } {
+          place = queue.find(story.household) else panic("they came in that week")
+          heard_by_third[3 * place / queue.size] += 1
+        }
+      }
+    }
+  }
+
+  percents = heard_by_third.map(heard => 100 * heard / heard_by_third.sum())
+  expect percents.filter(percent => percent is not 25..=42) == []
+}
+
 test parting_words {
   40, 3, 5 => " To be honest, I mostly go to the supermarket now."
   41, 3, 5 => ""
