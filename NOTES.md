@@ -29,7 +29,7 @@
   with two or more changes, or one that it abandoned. It slowly forgives while it stays away.
 - Once a year, for eight weeks, a cooking show makes the least popular dish a common one.
 - There are two hours for chat each week. They go to those you've gone longest without hearing
-  from, and chatting doesn't change what anyone buys.
+  from, however early or late in the week they came. Chatting doesn't change what anyone buys.
 - A customer who has gone off the shop says so only after staying away for more than half of the
   last eight weeks. A loyal one says so only after missing at most one week in eight.
 - Profit is takings, less the cost of what was sold or thrown out, less $90 a week in rent. Wages

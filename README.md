@@ -67,7 +67,8 @@ These hold for every seed and every way of playing. Each says where its proof st
 
 - A slow model of the shop runs its own weeks, and has to agree on every outcome, every count and
   each household's goodwill. That covers spoiling, the choice among substitutes, and forgiveness.
-- Every sentence that a customer says is checked against the shop's record.
+- Every sentence that a customer says is checked against the shop's record, and chats reach early
+  and late customers alike.
 - The figures in the register, the notes and the report are worked out again from the shop's record.
   Exact examples keep each under its own heading, and cover the money and the report's findings.
 - "Had you changed nothing" is compared with a second game in which nothing is changed.

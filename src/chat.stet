@@ -55,7 +55,8 @@ pub fn Notebook.chat(edit self, shop: Shop) -> List<Story> {
   visitors.retain(household => @last_heard(household) < week)
   if visitors.is_empty() { fail NoChat.nobody_left }
 
-  visitors.sort_by(household => @last_heard(household))
+  // A tie mustn't go by the order of arrival, since the first to come find the fullest shelves.
+  visitors.sort_by(household => (@last_heard(household), household))
   prove every household in visitors { attempts.any(attempt => attempt.household == household) }
   stories = visitors.first_items(households_per_hour).map(household => Story {
     week,
