@@ -72,10 +72,20 @@ fn Game.obey(edit self, command: Command) -> Text {
   // A command that's refused changes nothing.
   claim if fails { identical(self, old self) }
 
-  // Only opening changes the shop, so neither a chat nor a slip that's undone affects what's sold.
+  // Each command changes only its own part of the game.
   claim command is :open(_) or identical(@shop, old @shop)
   claim command is :share_shelf(_) | :order(_) or identical(@plan, old @plan)
   claim command is :chat or identical(@notebook, old @notebook)
+
+  // The shares and orders that were typed go into the plan, and an order that fits isn't refused.
+  claim if command is :share_shelf(shares) and succeeds {
+    @plan.has_applied_shares(shares, old @plan)
+  }
+
+  claim if command is :order(orders) {
+    fails == orders.any(order => order.1 > (old @plan).capacity(order.0))
+      and (fails or @plan.has_applied_orders(orders, old @plan))
+  }
 
   match command {
     :show_shelf => shelf_view.whole_shelf(@plan, @shop.stock)

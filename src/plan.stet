@@ -29,22 +29,23 @@ pub fn Plan.capacity(self, good: Good) -> Size { @inches(good) * good.per_inch }
 
 pub fn Plan.free_inches(self) -> Int { shelf_inches - @slots.sum(slot => slot.inches) }
 
+// Each good that's named has its share, and the others have kept their shares and their orders.
+pub spec fn Plan.has_applied_shares(self, shares: [(Good, Inches)], earlier: Plan) -> Bool {
+  every good: Good {
+    if shares.any(share => share.0 == good) {
+      shares.has((good, @inches(good)))
+        and @order(good) == min(earlier.order(good), @capacity(good))
+    } else {
+      @slots[Int(good)] == earlier.slots[Int(good)]
+    }
+  }
+}
+
 // The shares change together, so one good can take the space that another gives up. An order that
 // no longer fits is cut to what does.
 pub fn Plan.share_shelf(edit self, shares: [(Good, Inches)]) {
   claim if fails { identical(self, old self) }
-
-  // Each good that's named gets its share, and the others keep their shares and their orders.
-  claim if succeeds {
-    every good: Good {
-      if shares.any(share => share.0 == good) {
-        shares.has((good, @inches(good)))
-          and @order(good) == min((old self).order(good), @capacity(good))
-      } else {
-        @slots[Int(good)] == (old @slots)[Int(good)]
-      }
-    }
-  }
+  claim if succeeds { @has_applied_shares(shares, old self) }
 
   var slots = @slots
   for (good, inches) in shares {
@@ -56,21 +57,22 @@ pub fn Plan.share_shelf(edit self, shares: [(Good, Inches)]) {
   @slots = slots
 }
 
+// Each good that's named has its order, and nothing else has changed.
+pub spec fn Plan.has_applied_orders(self, orders: [(Good, Size)], earlier: Plan) -> Bool {
+  every good: Good {
+    @inches(good) == earlier.inches(good)
+      and if orders.any(order => order.0 == good) {
+        orders.has((good, @order(good)))
+      } else {
+        @order(good) == earlier.order(good)
+      }
+  }
+}
+
 pub fn Plan.set_orders(edit self, orders: [(Good, Size)]) {
   claim if fails { identical(self, old self) }
   claim fails == orders.any(order => order.1 > (old self).capacity(order.0))
-
-  // Each good that's named gets its order, and nothing else changes.
-  claim if succeeds {
-    every good: Good {
-      @inches(good) == (old self).inches(good)
-        and if orders.any(order => order.0 == good) {
-          orders.has((good, @order(good)))
-        } else {
-          @order(good) == (old self).order(good)
-        }
-    }
-  }
+  claim if succeeds { @has_applied_orders(orders, old self) }
 
   for (good, count) in orders {
     if count > @capacity(good) { fail Refusal.order_too_large(good, @capacity(good)) }
