@@ -54,7 +54,8 @@ These hold for every seed and every way of playing. Each says where its proof st
   order is applied to the goods that it names and no others, and an order is refused only if it
   won't fit. How much fits on a share, and that shares which fit are accepted, is only tested.
 - **Commands.** One that's refused changes nothing. Only `open` changes the shop, so a chat can't
-  affect what anyone buys. Reading a typed line as a command is only tested.
+  affect what anyone buys. It runs the weeks that you ask for, up to the year's end, and delivers
+  your orders to your shares of the shelf. Reading a typed line as a command is only tested.
 - **Chat.** Each story holds all that the shop recorded of one household's visit last week, and
   nothing else. Choosing the households, and putting their names and stories in words, is only
   tested.

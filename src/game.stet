@@ -3,6 +3,7 @@ import ./aunt
 import ./calendar { season_of, weeks_in_year }
 import ./chat { NoChat, Notebook, hourly_wage }
 import ./commands { Command, Mistake }
+import ./goods { Good }
 import ./neighborhood { household_count }
 import ./notes_view
 import ./plan { Plan, Refusal }
@@ -29,6 +30,11 @@ const help = """
   """
 
 pub type Game { shop: Shop, plan: Plan, notebook: Notebook, has_quit: Bool = false }
+  // Nothing changes the neighborhood, or rewrites the shop's record.
+  claim every method {
+    identical(@shop.neighborhood, old @shop.neighborhood)
+      and (old @shop.attempts).is_prefix_of(@shop.attempts)
+  }
 
 pub fn Game.new(seed: Int) -> Game {
   Game { shop: Shop.new(seed), plan: aunt.plan_for(seed), notebook: Notebook.new() }
@@ -59,12 +65,30 @@ pub fn Game.prompt(self) -> Text {
 pub fn Game.respond(edit self, line: Str) -> Text {
   require not @is_over()
 
+  // A line that's blank or refused changes nothing.
+  claim if Game.obey never called or Game.obey failed _ { identical(self, old self) }
+
+  // Only opening changes the shop, and only a share or an order changes the plan.
+  claim identical(@shop, old @shop) or commands.parse(line) returned some(:open(_))
+  claim identical(@plan, old @plan)
+    or commands.parse(line) returned some(:share_shelf(_) | :order(_))
+
   @obey(commands.parse(line) else return "") catch failure {
     match failure {
       Mistake(mistake) => mistake.message
       NoChat(reason) => reason.message
       Refusal(refusal) => explain(refusal)
     }
+  }
+}
+
+// The shop has run for that many weeks, or until the year ended, with the plan's orders and shares.
+spec fn has_opened_for(weeks: Size, plan: Plan, shop: Shop, earlier: Shop) -> Bool {
+  weeks_open = shop.weeks_done() - earlier.weeks_done()
+  weeks_open == min(weeks, weeks_in_year - earlier.weeks_done()) and every good: Good {
+    shop.stock.bin(good).delivered
+        == earlier.stock.bin(good).delivered + weeks_open * plan.order(good)
+      and (weeks_open == 0 or shop.stock.bin(good).on_shelf() <= plan.capacity(good))
   }
 }
 
@@ -76,6 +100,9 @@ fn Game.obey(edit self, command: Command) -> Text {
   claim command is :open(_) or identical(@shop, old @shop)
   claim command is :share_shelf(_) | :order(_) or identical(@plan, old @plan)
   claim command is :chat or identical(@notebook, old @notebook)
+
+  // Opening is never refused, and follows the plan.
+  claim if command is :open(weeks) { succeeds and has_opened_for(weeks, @plan, @shop, old @shop) }
 
   // The shares and orders that were typed go into the plan, and an order that fits isn't refused.
   claim if command is :share_shelf(shares) and succeeds {
@@ -112,6 +139,8 @@ fn Game.obey(edit self, command: Command) -> Text {
 
 // Stops early if the year ends.
 fn Game.open(edit self, weeks: Size) -> Text {
+  claim has_opened_for(weeks, @plan, @shop, old @shop)
+
   first_week = @shop.weeks_done() + 1
   earlier_visits = @shop.visits
   weeks_open = min(weeks, weeks_in_year - @shop.weeks_done())
