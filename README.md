@@ -57,12 +57,12 @@ These hold for every seed and every way of playing. Each says where its proof st
   affect what anyone buys. It runs the weeks that you ask for, up to the year's end, and delivers
   your orders to your shares of the shelf. Reading a typed line as a command is only tested.
 - **Chat.** Each story holds all that the shop recorded of one household's visit last week, and
-  nothing else. Choosing the households, and putting their names and stories in words, is only
-  tested.
+  nothing else. When you may chat, what it costs, choosing the households, and putting their names
+  and stories in words are only tested.
 - **The tally behind the notes and the report.** Of the meals that it's given, it counts each want
   under what became of it, and each sale once, as a first choice or a substitute. Over the whole
-  record, its sales equal the stock's. Which meals it's given, and the printed tables, are only
-  tested.
+  record, its sales equal the stock's. Which meals it's given, adding its counts up as "Came in
+  for", and the printed tables are only tested.
 
 ## What's only tested
 
