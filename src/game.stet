@@ -68,10 +68,12 @@ pub fn Game.respond(edit self, line: Str) -> Text {
   // A line that's blank or refused changes nothing.
   claim if Game.obey never called or Game.obey failed _ { identical(self, old self) }
 
-  // Only opening changes the shop, and only a share or an order changes the plan.
+  // Only opening changes the shop. Only a share or an order changes the plan, except that opening
+  // makes its cuts final.
   claim identical(@shop, old @shop) or commands.parse(line) returned some(:open(_))
   claim identical(@plan, old @plan)
     or commands.parse(line) returned some(:share_shelf(_) | :order(_))
+    or (commands.parse(line) returned some(:open(_)) and @plan.has_made_cuts_final(old @plan))
 
   @obey(commands.parse(line) else return "") catch failure {
     match failure {
@@ -98,11 +100,15 @@ fn Game.obey(edit self, command: Command) -> Text {
 
   // Each command changes only its own part of the game.
   claim command is :open(_) or identical(@shop, old @shop)
-  claim command is :share_shelf(_) | :order(_) or identical(@plan, old @plan)
+  claim command is :share_shelf(_) | :order(_) | :open(_) or identical(@plan, old @plan)
   claim command is :chat or identical(@notebook, old @notebook)
 
-  // Opening is never refused, and follows the plan.
-  claim if command is :open(weeks) { succeeds and has_opened_for(weeks, @plan, @shop, old @shop) }
+  // Opening is never refused. It follows the plan as it stood, and changes no share or order.
+  claim if command is :open(weeks) {
+    succeeds
+      and has_opened_for(weeks, old @plan, @shop, old @shop)
+      and @plan.has_made_cuts_final(old @plan)
+  }
 
   // The shares and orders that were typed go into the plan, and an order that fits isn't refused.
   claim if command is :share_shelf(shares) and succeeds {
@@ -139,8 +145,10 @@ fn Game.obey(edit self, command: Command) -> Text {
 
 // Stops early if the year ends.
 fn Game.open(edit self, weeks: Size) -> Text {
-  claim has_opened_for(weeks, @plan, @shop, old @shop)
+  claim has_opened_for(weeks, old @plan, @shop, old @shop)
+  claim @plan.has_made_cuts_final(old @plan)
 
+  @plan.make_cuts_final()
   first_week = @shop.weeks_done() + 1
   earlier_visits = @shop.visits
   weeks_open = min(weeks, weeks_in_year - @shop.weeks_done())

@@ -5,16 +5,12 @@ pub const shelf_inches = 96
 
 pub type Inches = Int where 0 <= it <= shelf_inches
 
-data Slot { inches: Inches = 0, order: Size = 0 }
+// `chosen_order` may be more than now fits, so that the order can come back with its shelf.
+data Slot { inches: Inches = 0, chosen_order: Size = 0 }
 
 pub type Plan { slots: [Slot; good_count] }
   // No more shelf is shared out than there is.
   claim @slots.sum(slot => slot.inches) <= shelf_inches
-
-  // No order is larger than its shelf holds.
-  claim every good: Good {
-    @slots[Int(good)].order <= @slots[Int(good)].inches * good.per_inch
-  }
 
 pub type Refusal = shelf_too_short(by_inches: Int) | order_too_large(Good, capacity: Int)
 
@@ -22,49 +18,56 @@ pub fn Plan.empty() -> Plan { Plan { slots: [Slot {}; good_count] } }
 
 pub fn Plan.inches(self, good: Good) -> Inches { @slots[Int(good)].inches }
 
-pub fn Plan.order(self, good: Good) -> Size { @slots[Int(good)].order }
+pub fn Plan.chosen_order(self, good: Good) -> Size { @slots[Int(good)].chosen_order }
+
+// What the van brings each week.
+pub fn Plan.order(self, good: Good) -> Size {
+  // No order is larger than its shelf holds.
+  claim result <= @inches(good) * good.per_inch
+
+  min(@chosen_order(good), @capacity(good))
+}
 
 // How many items fit on this good's share of the shelf.
 pub fn Plan.capacity(self, good: Good) -> Size { @inches(good) * good.per_inch }
 
 pub fn Plan.free_inches(self) -> Int { shelf_inches - @slots.sum(slot => slot.inches) }
 
-// Each good that's named has its share, and the others have kept their shares and their orders.
+// Each good that's named has its share, and as much of its chosen order as fits. Nothing else has
+// changed.
 pub spec fn Plan.has_applied_shares(self, shares: [(Good, Inches)], earlier: Plan) -> Bool {
   every good: Good {
     if shares.any(share => share.0 == good) {
       shares.has((good, @inches(good)))
-        and @order(good) == min(earlier.order(good), @capacity(good))
+        and @chosen_order(good) == earlier.chosen_order(good)
+        and @order(good) == min(earlier.chosen_order(good), @capacity(good))
     } else {
       @slots[Int(good)] == earlier.slots[Int(good)]
     }
   }
 }
 
-// The shares change together, so one good can take the space that another gives up. An order that
-// no longer fits is cut to what does.
+// The shares change together, so one good can take the space that another gives up.
 pub fn Plan.share_shelf(edit self, shares: [(Good, Inches)]) {
   claim if fails { identical(self, old self) }
   claim if succeeds { @has_applied_shares(shares, old self) }
 
   var slots = @slots
-  for (good, inches) in shares {
-    slots[Int(good)] = Slot { inches, order: min(@order(good), inches * good.per_inch) }
-  }
+  for (good, inches) in shares { slots[Int(good)].inches = inches }
 
   excess = slots.sum(slot => slot.inches) - shelf_inches
   if excess > 0 { fail Refusal.shelf_too_short(excess) }
   @slots = slots
 }
 
-// Each good that's named has its order, and nothing else has changed.
+// Each good that's named has its order, which is now its chosen one. Nothing else has changed.
 pub spec fn Plan.has_applied_orders(self, orders: [(Good, Size)], earlier: Plan) -> Bool {
   every good: Good {
     @inches(good) == earlier.inches(good)
       and if orders.any(order => order.0 == good) {
-        orders.has((good, @order(good)))
+        orders.has((good, @order(good))) and @chosen_order(good) == @order(good)
       } else {
-        @order(good) == earlier.order(good)
+        @order(good) == earlier.order(good) and @chosen_order(good) == earlier.chosen_order(good)
       }
   }
 }
@@ -78,5 +81,21 @@ pub fn Plan.set_orders(edit self, orders: [(Good, Size)]) {
     if count > @capacity(good) { fail Refusal.order_too_large(good, @capacity(good)) }
   }
 
-  for (good, count) in orders { @slots[Int(good)].order = count }
+  for (good, count) in orders { @slots[Int(good)].chosen_order = count }
+}
+
+// No share or order has changed, and each order has become the chosen one.
+pub spec fn Plan.has_made_cuts_final(self, earlier: Plan) -> Bool {
+  every good: Good {
+    @inches(good) == earlier.inches(good)
+      and @order(good) == earlier.order(good)
+      and @chosen_order(good) == earlier.order(good)
+  }
+}
+
+// After this, an order that was cut to fit no longer comes back with its shelf.
+pub fn Plan.make_cuts_final(edit self) {
+  claim @has_made_cuts_final(old self)
+
+  for good in Good.all { @slots[Int(good)].chosen_order = @order(good) }
 }

@@ -20,11 +20,22 @@ test "an order has to fit its shelf, or none of the orders change" {
   expect (plan.order(:rice), plan.order(:eggs)) == (6, 0)
 }
 
-test "an order is cut when its shelf shrinks, and doesn't grow back" {
+test "an order is cut when its shelf shrinks, and grows back as far as what was chosen" {
+  var plan = Plan.empty()
+  plan.share_shelf([(:rice, 4)])
+  plan.set_orders([(:rice, 10)])
+  for (inches, order) in [(2, 6), (0, 0), (3, 9), (4, 10), (96, 10)] {
+    plan.share_shelf([(:rice, Inches(inches))])
+    expect plan.order(:rice) == order
+  }
+}
+
+test "an order doesn't grow back once its cut is final" {
   var plan = Plan.empty()
   plan.share_shelf([(:rice, 4)])
   plan.set_orders([(:rice, 10)])
   plan.share_shelf([(:rice, 2)])
+  plan.make_cuts_final()
   expect plan.order(:rice) == 6
   plan.share_shelf([(:rice, 4)])
   expect plan.order(:rice) == 6
