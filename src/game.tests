@@ -268,3 +268,106 @@ test "whatever is typed, the game reaches its report and fits 80 columns" (
 
   expect game.has_quit or reply.contains("THE YEAR'S REPORT")
 }
+
+// The shelf and the orders, in the rules' own words. It shares no code with Plan.
+type ShelfModel {
+  inches: Map<Good, Int> = Map(),
+  last_opened_with: Map<Good, Int> = Map(),
+  accepted_since: Map<Good, Int> = Map(),
+}
+
+fn ShelfModel.holds(self, good: Good) -> Int { @inches[good] * good.per_inch }
+
+fn ShelfModel.order(self, good: Good) -> Int {
+  min(@accepted_since.get(good) else @last_opened_with[good], @holds(good))
+}
+
+// The inches and the order in that good's row, in the reply to `shelf`.
+fn share_and_order(shelf: Str, good: Good) -> (Int, Int) {
+  row = shelf.lines()[Int(good) + 1].words().map(word => word.to_int())
+  [.., some(inches), _, _, some(order)] = row else panic("a row ends with four numbers")
+  (inches, order)
+}
+
+// With few goods, steps often name the same one. Aunt Vera stocks the first two.
+table FewGoods | good: Good {
+  eggs         | :eggs
+  onions       | :onions
+  tofu         | :tofu
+}
+
+type Figure = Int where 0 <= it <= 10
+type Move = share(FewGoods, Figure) | order(FewGoods, Figure) | open | chat
+
+test "the orders that are shown and delivered agree with a slow model" (
+  seed: Int,
+  moves: List<Move>,
+) {
+  var game = Game.new(seed), model = ShelfModel {}
+  inherited = game.respond("shelf")
+  for good in Good.all {
+    (inches, order) = share_and_order(inherited, good)
+    model.inches[good] = inches
+    model.last_opened_with[good] = order
+  }
+
+  for move in moves.first_items(40) + [Move.open] {
+    match move {
+      :share(few, inches) => {
+        _ = game.respond("shelf {few.name} {inches}")
+        if model.inches.values().sum() - model.inches[few.good] + inches <= 96 {
+          model.inches[few.good] = inches
+        }
+      }
+      :order(few, count) => {
+        _ = game.respond("order {few.name} {count}")
+        if count <= model.holds(few.good) { model.accepted_since[few.good] = count }
+      }
+      :open => {
+        before = Good.all.map(good => game.shop.stock.bin(good).delivered)
+        _ = game.respond("open")
+        for good in Good.all {
+          expect game.shop.stock.bin(good).delivered == before[Int(good)] + model.order(good)
+          model.last_opened_with[good] = model.order(good)
+        }
+
+        model.accepted_since.clear()
+      }
+      :chat => _ = game.respond("chat")
+    }
+
+    shelf = game.respond("shelf")
+    for good in Good.all {
+      expect share_and_order(shelf, good) == (model.inches[good], model.order(good))
+    }
+  }
+}
+
+test "moving shelf space around and putting it back leaves the game as it was" (
+  seed: Int,
+  earlier: List<Line>,
+  shares: List<(Good, Figure)>,
+) {
+  var game = Game.new(seed)
+  for line in earlier {
+    if not game.is_over() { _ = game.respond(line.text()) }
+  }
+
+  if game.is_over() { return }
+  untouched = copy game
+  for (good, inches) in shares { _ = game.respond("shelf {good.name} {inches}") }
+  put_back = Good.all.map(good => "{good.name} {untouched.plan.inches(good)}")
+  _ = game.respond("shelf {put_back.join(" ")}")
+  expect game.plan == untouched.plan
+  expect game.respond("open 2") == (copy untouched).respond("open 2")
+}
+
+test "a slip with the eggs costs nothing over the year, unless the shop opens on it" {
+  var game = Game.new(2)
+  opens_on_it = each(false, true)
+  _ = game.respond("shelf eggs 0")
+  if opens_on_it { _ = game.respond("open") }
+  _ = game.respond("shelf eggs 7")
+  profit = if opens_on_it { "$715.70" } else { "$1,099.90" }
+  expect game.respond("open 52").contains("Your profit for the year: {profit},")
+}
