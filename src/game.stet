@@ -4,7 +4,7 @@ import ./calendar { season_of, weeks_in_year }
 import ./chat { NoChat, Notebook, hourly_wage }
 import ./commands { Command, Mistake }
 import ./goods { Good }
-import ./neighborhood { household_count }
+import ./neighborhood { CrazeNews, household_count }
 import ./notes_view
 import ./plan { Plan, Refusal }
 import ./prose { dollars }
@@ -156,8 +156,8 @@ fn Game.open(edit self, weeks: Size) -> Text {
 
   var reply = register.tape(@shop.books_since(first_week))
   reply.add("\n\n{footfall(@shop.visits - earlier_visits, weeks_open)}")
-  if @shop.neighborhood.craze.is_on(@shop.weeks_done()) {
-    reply.add("\nOut on the street, everyone is talking about a dish from a cooking show.")
+  if @shop.neighborhood.craze.news(first_week, @shop.weeks_done()) is some(news) {
+    reply.add("\n{street_talk(news)}")
   }
 
   if @shop.is_year_over() { reply.add("\n\n{@year_end_report()}") }
@@ -190,6 +190,11 @@ fn footfall(visits: Int, weeks: Int) -> Text {
   }
 
   "About {(visits + weeks / 2) / weeks} of the {household_count} households came in each week."
+}
+
+table street_talk(news: CrazeNews) -> Str {
+  :still_on => "Out on the street, everyone is talking about a dish from a cooking show."
+  :over     => "For a while, everyone was talking about a dish from a cooking show."
 }
 
 fn explain(refusal: Refusal) -> Text {

@@ -49,6 +49,22 @@ pub data Craze { meal: Meal, first_week: Int }
 
 pub fn Craze.is_on(self, week: Week) -> Bool { @first_week <= week < @first_week + craze_weeks }
 
+pub type CrazeNews = still_on | over
+
+// What there is to hear of the show after a run of weeks.
+pub fn Craze.news(self, first: Week, last: Week) -> CrazeNews? {
+  require first <= last
+  claim (result is not none) == any week: Week { first <= week <= last and @is_on(week) }
+  claim (result is some(:still_on)) == @is_on(last)
+
+  if @is_on(last) { return :still_on }
+  for week in first..last {
+    if @is_on(week) { return :over }
+  }
+
+  none
+}
+
 // One household's meals for a week. `wanderlust`, from 0 to 99, is how tempted they are to go to
 // the supermarket this time.
 pub data Errand { household: Size, meals: List<Meal>, wanderlust: Int }

@@ -224,3 +224,171 @@ test "the warning about the van counts the order that came back" {
     """
   expect replay(transcript, seed: 2) == transcript
 }
+
+test "an open speaks of the cooking show as on, as over, or not at all" {
+  transcript = """
+    > open 29
+    THE REGISTER, weeks 1 to 29
+      onions     603    $783.90        tomatoes   174    $504.60
+      pasta      274    $411.00        chicken    163    $896.50
+      ketchup    273    $518.70        bread      162    $421.20
+      beef       226  $1,469.00        butter     113    $406.80
+      cheddar    223    $802.80        potatoes   103    $226.60
+      beans      223    $289.90        eggs        71    $227.20
+      cabbage    201    $301.50        margarine   46     $73.60
+      rice       185    $407.00
+    Thrown out: 76 onions, 69 chicken, 43 rice, 42 cabbage, 41 bread, 37 eggs, 34
+    potatoes, 31 pasta, 27 ketchup, 24 beans, 20 cheddar, 18 margarine, 6 beef and
+    3 butter.
+    Takings $7,740.30, less goods $3,693.60, waste $581.30 and rent $2,610.00.
+    Profit: $855.40
+
+    About 16 of the 30 households came in each week.
+    > open
+    THE REGISTER, week 30
+      onions    23  $29.90        tomatoes   6  $17.40
+      beans     17  $22.10        pasta      5   $7.50
+      ketchup   15  $28.50        cabbage    5   $7.50
+      rice      11  $24.20        potatoes   4   $8.80
+      cheddar    8  $28.80        butter     4  $14.40
+      beef       8  $52.00        chicken    4  $22.00
+      bread      7  $18.20        eggs       1   $3.20
+    Thrown out: 9 onions, 4 pasta, 4 chicken, 4 cabbage, 3 potatoes, 3 eggs, 3
+    cheddar and 2 margarine.
+    Takings $284.50, less goods $135.40, waste $35.80 and rent $90.00.
+    Profit: $23.30
+
+    19 of the 30 households came in.
+    Out on the street, everyone is talking about a dish from a cooking show.
+    > open 6
+    THE REGISTER, weeks 31 to 36
+      onions     90  $117.00        potatoes   26   $57.20
+      beans      58   $75.40        pasta      23   $34.50
+      cheddar    53  $190.80        butter     22   $79.20
+      ketchup    52   $98.80        chicken    22  $121.00
+      beef       45  $292.50        cabbage    22   $33.00
+      bread      42  $109.20        eggs        6   $19.20
+      rice       39   $85.80        margarine   6    $9.60
+      tomatoes   36  $104.40
+    Thrown out: 41 pasta, 40 onions, 32 cabbage, 26 chicken, 18 eggs, 12
+    margarine, 4 cheddar, 4 ketchup, 3 rice, 3 beef, 2 potatoes and 1 butter.
+    Takings $1,427.60, less goods $683.10, waste $208.60 and rent $540.00.
+    Profit: -$4.10
+
+    About 15 of the 30 households came in each week.
+    Out on the street, everyone is talking about a dish from a cooking show.
+    > open 2
+    THE REGISTER, weeks 37 to 38
+      onions     34   $44.20        pasta      10   $15.00
+      beans      20   $26.00        butter      8   $28.80
+      ketchup    19   $36.10        cabbage     7   $10.50
+      rice       17   $37.40        potatoes    6   $13.20
+      beef       16  $104.00        chicken     5   $27.50
+      cheddar    14   $50.40        eggs        3    $9.60
+      tomatoes   12   $34.80        margarine   1    $1.60
+      bread      10   $26.00
+    Thrown out: 26 onions, 17 pasta, 11 chicken, 11 cabbage, 8 ketchup, 5 eggs, 5
+    margarine, 4 bread, 4 rice, 4 potatoes and 1 butter.
+    Takings $465.10, less goods $221.80, waste $97.40 and rent $180.00.
+    Profit: -$34.10
+
+    About 15 of the 30 households came in each week.
+    For a while, everyone was talking about a dish from a cooking show.
+    > open 2
+    THE REGISTER, weeks 39 to 40
+      onions     49  $63.70        chicken    13  $71.50
+      cabbage    20  $30.00        bread      12  $31.20
+      pasta      18  $27.00        tomatoes   12  $34.80
+      beans      18  $23.40        potatoes   10  $22.00
+      ketchup    18  $34.20        butter      7  $25.20
+      rice       17  $37.40        eggs        2   $6.40
+      cheddar    15  $54.00        margarine   2   $3.20
+      beef       15  $97.50
+    Thrown out: 7 pasta, 7 potatoes, 7 onions, 7 cabbage, 6 eggs, 6 margarine, 6
+    cheddar, 3 chicken, 2 bread, 2 ketchup, 1 butter and 1 beef.
+    Takings $561.50, less goods $266.60, waste $62.80 and rent $180.00.
+    Profit: $52.10
+
+    About 14 of the 30 households came in each week.
+    """
+  expect replay(transcript, seed: 2) == transcript
+}
+
+test "word of a show that's over comes before the report" {
+  transcript = """
+    > open 13
+    THE REGISTER, weeks 1 to 13
+      onions     275  $357.50        beef       104  $676.00
+      cheddar    186  $669.60        cabbage    102  $153.00
+      ketchup    181  $343.90        tomatoes    78  $226.20
+      beans      163  $211.90        potatoes    51  $112.20
+      chicken    156  $858.00        butter      46  $165.60
+      pasta      146  $219.00        eggs        20   $64.00
+      bread      143  $371.80        margarine   12   $19.20
+      rice       113  $248.60
+    Thrown out: 26 bread, 21 ketchup, 16 onions, 14 cheddar, 13 chicken, 12 pasta,
+    6 beans, 5 butter, 3 rice and 2 eggs.
+    Takings $4,696.50, less goods $2,262.10, waste $148.30 and rent $1,170.00.
+    Profit: $1,116.10
+
+    About 17 of the 30 households came in each week.
+    > open 99
+    THE REGISTER, weeks 14 to 52
+      onions     718    $933.40        rice       260    $572.00
+      cheddar    508  $1,828.80        tomatoes   234    $678.60
+      ketchup    505    $959.50        cabbage    198    $297.00
+      beans      467    $607.10        butter     135    $486.00
+      bread      427  $1,110.20        potatoes   126    $277.20
+      pasta      381    $571.50        eggs        46    $147.20
+      chicken    357  $1,963.50        margarine   30     $48.00
+      beef       312  $2,028.00
+    Thrown out: 187 onions, 154 cabbage, 150 chicken, 137 pasta, 114 cheddar, 109
+    ketchup, 89 rice, 80 bread, 79 beans, 40 margarine, 32 eggs, 25 potatoes and
+    22 butter.
+    Takings $12,508.00, less goods $6,026.00, waste $1,406.20 and rent $3,510.00.
+    Profit: $1,565.80
+
+    About 16 of the 30 households came in each week.
+    For a while, everyone was talking about a dish from a cooking show.
+
+    THE YEAR'S REPORT
+               Came in        Got    Bought a     Went   Gave up   Sold as a
+    Good           for  Sold   it  substitute  without  the meal  substitute
+    onions       1,185   993  993           0        0       192           0
+    beef         1,073   416  416         385       38       234           0
+    tomatoes       897   312  312         449       13       123           0
+    cheddar        834   694  645           0        0       189          49
+    spinach        549     0    0         281      136       132           0
+    tortillas      481     0    0         391        6        84           0
+    pasta          409   527  360           0        0        49         167
+    beans          401   630  329           0        0        72         301
+    chicken        372   513  315          19        0        38         198
+    bread          369   570  282           0        2        85         288
+    rice           367   373  270           3        0        94         103
+    butter         363   181  181          42        0       140           0
+    ketchup        299   686  237           0        0        62         449
+    potatoes       226   177  174           0        0        52           3
+    tofu           205     0    0         106        0        99           0
+    noodles        186     0    0         167        0        19           0
+    feta           144     0    0          49        6        89           0
+    eggs           138    66   55           0        0        83          11
+    cabbage         21   300   19           0        0         2         281
+    margarine        0    42    0           0        0         0          42
+
+    The register flattered ketchup: you sold 686, but people came in for 299.
+    The register hid spinach: people came in for 549, but you sold 0.
+    The meal most often abandoned was mapo tofu (83 times).
+    The cooking show's dish was omelets.
+
+    Of 3,921 meals in the neighborhood, you supplied 420 just as planned, 1,273
+    were made with what you had, 464 were abandoned and 1,764 went to the
+    supermarket.
+    Of 7,904 items delivered, 6,480 were sold, 1,336 were thrown out and 88 are on
+    the shelf.
+
+    Your profit for the year: $2,681.90, after $0.00 in wages.
+    Had you changed nothing: $2,681.90.
+    People are surprised to hear that the shop is still open.
+    """
+  expect replay(transcript, seed: 5) == transcript
+}
