@@ -1,6 +1,6 @@
 // One year in the shop: takes each line that the player types, and returns the reply.
 import ./aunt
-import ./calendar { season_of, weeks_in_year }
+import ./calendar { Week, season_of, weeks_in_year }
 import ./chat { NoChat, Notebook, hourly_wage }
 import ./commands { Command, Mistake }
 import ./goods { Good }
@@ -102,6 +102,10 @@ fn Game.obey(edit self, command: Command) -> Text {
   claim command is :open(_) or identical(@shop, old @shop)
   claim command is :share_shelf(_) | :order(_) | :open(_) or identical(@plan, old @plan)
   claim command is :chat or identical(@notebook, old @notebook)
+  claim command is :quit or @has_quit == old @has_quit
+
+  // Only an order or opening changes a chosen order.
+  claim command is :order(_) | :open(_) or @plan.has_same_chosen_orders(old @plan)
 
   // Opening is never refused. It follows the plan as it stood, and changes no share or order.
   claim if command is :open(weeks) {
@@ -147,6 +151,13 @@ fn Game.obey(edit self, command: Command) -> Text {
 fn Game.open(edit self, weeks: Size) -> Text {
   claim has_opened_for(weeks, old @plan, @shop, old @shop)
   claim @plan.has_made_cuts_final(old @plan)
+
+  // There's word of the show exactly when it was on in one of the weeks just opened.
+  claim (street_talk called) == any week: Week {
+    (old @shop).weeks_done() < week <= @shop.weeks_done() and @shop.neighborhood.craze.is_on(week)
+  }
+
+  claim (street_talk(:still_on) called) == @shop.neighborhood.craze.is_on(@shop.weeks_done())
 
   @plan.make_cuts_final()
   first_week = @shop.weeks_done() + 1

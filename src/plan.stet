@@ -60,6 +60,18 @@ pub fn Plan.share_shelf(edit self, shares: [(Good, Inches)]) {
   @slots = slots
 }
 
+pub spec fn Plan.has_same_chosen_orders(self, earlier: Plan) -> Bool {
+  every good: Good { @chosen_order(good) == earlier.chosen_order(good) }
+}
+
+// Sharing out the shelf changes no chosen order, so it leaves no trace once the shares are put
+// back.
+pub proof fn putting_back_leaves_no_trace(plan: Plan, earlier: Plan) {
+  require plan.has_same_chosen_orders(earlier)
+  require every good: Good { plan.inches(good) == earlier.inches(good) }
+  claim identical(plan, earlier)
+}
+
 // Each good that's named has its order, which is now its chosen one. Nothing else has changed.
 pub spec fn Plan.has_applied_orders(self, orders: [(Good, Size)], earlier: Plan) -> Bool {
   every good: Good {
