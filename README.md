@@ -29,6 +29,9 @@ shortened, as in `marg`.
 | `recipes` | Shows what goes into each meal |
 | `help`, `quit` | Lists the commands, or ends the game. Nothing is saved |
 
+Shrinking a shelf cuts its order to fit. Give the space back before you open, and the order comes
+back with it. Once you open, the cut is final.
+
 ## What's proved
 
 These hold for every seed and every way of playing. Each says where its proof stops.
@@ -53,6 +56,13 @@ These hold for every seed and every way of playing. Each says where its proof st
   After a delivery and at a week's end, no good has more on the shelf than fits. A new share or
   order is applied to the goods that it names and no others, and an order is refused only if it
   won't fit. How much fits on a share, and that shares which fit are accepted, is only tested.
+- **Orders that come back.** A good's order is its chosen order or what its shelf holds, whichever
+  is less. Only `order` and `open` change a chosen order, so moving shelf space around and putting
+  it all back leaves the game as it was. Opening changes no share or order, and makes each order the
+  chosen one. That `shelf` and the confirmations print those figures is only tested.
+- **The cooking show.** An `open` has word of it exactly when it was on in one of the weeks opened,
+  and has it as still on exactly when it was on in the last. Which weeks it's on, and printing the
+  right line in the right place, are only tested.
 - **Commands.** One that's refused changes nothing. Only `open` changes the shop, so a chat can't
   affect what anyone buys. It runs the weeks that you ask for, up to the year's end, and delivers
   your orders to your shares of the shelf. Reading a typed line as a command is only tested.
@@ -68,6 +78,8 @@ These hold for every seed and every way of playing. Each says where its proof st
 
 - A slow model of the shop runs its own weeks, and has to agree on every outcome, every count and
   each household's goodwill. That covers spoiling, the choice among substitutes, and forgiveness.
+- A slow model of the shelf and the orders has to agree with what `shelf` shows after each command,
+  and with what the van delivers.
 - Every sentence that a customer says is checked against the shop's record, and chats reach early
   and late customers alike.
 - The figures in the register, the notes and the report are worked out again from the shop's record.
