@@ -196,6 +196,8 @@ fn Shop.serve_all(edit self, errands: [Errand], week: Week) {
 
   for at, errand in errands {
     invariant @has_only_served_since(old self)
+
+    // So far, the record has gained the meals of those who came before this one.
     invariant headings(@attempts)
       == headings(old @attempts) + headings_for_week(errands[..at], old @goodwill, week)
     invariant every later in at..errands.size {
