@@ -13,22 +13,39 @@ None.
 5. The register shows what sold, and may show waste, costs and profit. It never shows what people
    wanted. What I hear in a chat, and read in the year's report, is what really happened.
 6. The same seed gives me the same neighborhood, with the same meals in mind, however I play.
-7. If I move shelf space around and put it all back before I open, with no `order` in between, the
-   game goes on exactly as if I hadn't touched it.
-8. The van brings exactly the order that `shelf` shows, and that's never more than the shelf holds.
-   Opening changes no share or order that `shelf` shows.
+7. If I move shelf space around and put it all back before I open, with no `order` or `keep` in
+   between, the game goes on exactly as if I hadn't touched it.
+8. The next van brings exactly the order that `shelf` shows, and that's never more than the shelf
+   holds. Opening changes no share, fixed order or level that `shelf` shows.
 9. However I split the year among my `open` commands, I hear of the show from each one that covers
    a week of it, and from no other.
+10. Once the van has been, a kept good has at least its level on the shelf. The van never takes it
+    above its level, so its delivery never pushes out stock.
+11. `open 4` leaves the shop exactly as four single `open`s would.
 
 ## Other rules
 - A new share of the shelf takes effect when the next week starts. Stock that no longer fits is
   thrown out then, and not before.
-- Each good has a chosen order: the figure last accepted by `order` since the shop last opened.
-  Failing that, it's the order of the last week opened, or Aunt Vera's before week 1.
-- A good's order is its chosen order or what its shelf now holds, whichever is less. So space that's
-  given back brings the order back with it, until opening makes the cut final.
-- An `order` that doesn't fit its shelf is refused. One that's accepted replaces the chosen order,
-  even if it's 0, or the same as the cut figure.
+- Each good is either kept at a level or on a fixed order, and the last accepted `keep` or `order`
+  that names it decides which. It stays kept even with no shelf. Every game starts on Aunt Vera's
+  fixed orders, and "Had you changed nothing" uses them.
+- Each good has a chosen figure: the one last accepted by `order` or `keep` since the shop last
+  opened. Failing that, it's the figure of the last week opened, or Aunt Vera's before week 1.
+- A good's figure, which is its fixed order or its level, is its chosen figure or what its shelf now
+  holds, whichever is less. So space that's given back brings the figure back with it, until opening
+  makes the cut final.
+- An `order` or a `keep` that doesn't fit its shelf is refused, in the same words. One that's
+  accepted replaces the chosen figure, even if it's 0, or the same as the cut figure. Alone, either
+  shows the shelf.
+- Each week, a kept good's order is its level less what's on its shelf after last week's spoiling,
+  or 0 if that's less. Stock above the level stays to be sold, unless it no longer fits.
+- In `shelf`, Order is what the next van brings. While any good is kept, a last column has the
+  levels. A kept good is confirmed with its level and its next order, unless it has no shelf.
+- While any good is kept, `open` prints a table of the kept goods between the profit and the
+  households. It's in the shelf's order, covers only the weeks just opened, and has no commas in its
+  figures. `register` doesn't print it.
+- A week counts as sold out if a customer bought the last one on the shelf. Spoiling doesn't count,
+  nor does a shelf that was empty all week.
 - The whole order is delivered and paid for, and the oldest stock is thrown out to make room.
 - A command that's refused changes nothing, even if only one of its goods was at fault.
 - The oldest item is sold first. The week of delivery counts as the first of its shelf life.
