@@ -89,7 +89,7 @@ spec fn has_opened_for(weeks: Size, plan: Plan, shop: Shop, earlier: Shop) -> Bo
   weeks_open = shop.weeks_done() - earlier.weeks_done()
   weeks_open == min(weeks, weeks_in_year - earlier.weeks_done()) and every good: Good {
     shop.stock.bin(good).delivered
-        == earlier.stock.bin(good).delivered + weeks_open * plan.order(good)
+        == earlier.stock.bin(good).delivered + weeks_open * plan.figure(good)
       and (weeks_open == 0 or shop.stock.bin(good).on_shelf() <= plan.capacity(good))
   }
 }
@@ -104,8 +104,8 @@ fn Game.obey(edit self, command: Command) -> Text {
   claim command is :chat or identical(@notebook, old @notebook)
   claim command is :quit or @has_quit == old @has_quit
 
-  // Only an order or opening changes a chosen order.
-  claim command is :order(_) | :open(_) or @plan.has_same_chosen_orders(old @plan)
+  // Only an order or opening changes a chosen figure.
+  claim command is :order(_) | :open(_) or @plan.has_same_chosen_figures(old @plan)
 
   // Opening is never refused. It follows the plan as it stood, and changes no share or order.
   claim if command is :open(weeks) {

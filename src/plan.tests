@@ -17,7 +17,7 @@ test "an order has to fit its shelf, or none of the orders change" {
   plan.share_shelf([(:rice, 2), (:eggs, 2)])
   plan.set_orders([(:rice, 6)])
   expect plan.set_orders([(:rice, 1), (:eggs, 5)]) fails :order_too_large(:eggs, 4)
-  expect (plan.order(:rice), plan.order(:eggs)) == (6, 0)
+  expect (plan.figure(:rice), plan.figure(:eggs)) == (6, 0)
 }
 
 test "an order is cut when its shelf shrinks, and grows back as far as what was chosen" {
@@ -26,7 +26,7 @@ test "an order is cut when its shelf shrinks, and grows back as far as what was 
   plan.set_orders([(:rice, 10)])
   for (inches, order) in [(2, 6), (0, 0), (3, 9), (4, 10), (96, 10)] {
     plan.share_shelf([(:rice, Inches(inches))])
-    expect plan.order(:rice) == order
+    expect plan.figure(:rice) == order
   }
 }
 
@@ -36,7 +36,7 @@ test "an order doesn't grow back once its cut is final" {
   plan.set_orders([(:rice, 10)])
   plan.share_shelf([(:rice, 2)])
   plan.make_cuts_final()
-  expect plan.order(:rice) == 6
+  expect plan.figure(:rice) == 6
   plan.share_shelf([(:rice, 4)])
-  expect plan.order(:rice) == 6
+  expect plan.figure(:rice) == 6
 }

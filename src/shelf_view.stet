@@ -18,7 +18,7 @@ pub fn whole_shelf(plan: Plan, stock: Stock) -> Text {
       "{plan.inches(good)}",
       "{plan.capacity(good)}",
       "{stock.bin(good).on_shelf()}",
-      "{plan.order(good)}",
+      "{plan.figure(good)}",
     ])
   }
 
@@ -33,10 +33,10 @@ pub fn changes(plan: Plan, stock: Stock, goods: [Good]) -> Text {
 
 fn describe_slot(plan: Plan, good: Good) -> Text {
   if plan.inches(good) == 0 { return "{good.name}: no shelf, and none on order." }
-  order = if plan.order(good) == 0 {
+  order = if plan.figure(good) == 0 {
     "none on order yet"
   } else {
-    "{plan.order(good)} a week on order"
+    "{plan.figure(good)} a week on order"
   }
 
   "{good.name}: {plan.inches(good).with_noun("inch", "inches")}, room for {plan.capacity(good)}, {order}."
@@ -48,7 +48,7 @@ fn free_space(plan: Plan) -> Text { "Free shelf: {plan.free_inches()} of {shelf_
 fn overflow_warning(plan: Plan, stock: Stock, goods: [Good]) -> List<Text> {
   var excesses = List<Text>()
   for good in goods {
-    excess = stock.bin(good).on_shelf() + plan.order(good) - plan.capacity(good)
+    excess = stock.bin(good).on_shelf() + plan.figure(good) - plan.capacity(good)
     if excess > 0 { excesses.push("{excess} {good.name}") }
   }
 

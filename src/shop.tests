@@ -30,7 +30,7 @@ fn Model.remove_oldest(edit self, good: Good) {
 
 fn Model.deliver(edit self, plan: Plan) {
   for good in Good.all {
-    for _ in 0..plan.order(good) {
+    for _ in 0..plan.figure(good) {
       @items.push((good, @week))
       @delivered.push(good)
     }
@@ -155,7 +155,7 @@ test "the books since any week have that period's sales, and account for its del
       .flat_map(attempt => if attempt.outcome is :cooked(basket) { basket } else { [] })
     for good in Good.all {
       expect books.sold(good) == picks.count(pick => pick.bought == good)
-      expect opening.bin(good).on_shelf() + (6 - weeks_before) * plan.order(good)
+      expect opening.bin(good).on_shelf() + (6 - weeks_before) * plan.figure(good)
         == books.sold(good) + books.thrown_out(good) + shop.stock.bin(good).on_shelf()
     }
   }
