@@ -87,11 +87,13 @@ pub fn Game.respond(edit self, line: Str) -> Text {
 // The shop has run for that many weeks, or until the year ended, with the plan's orders and shares.
 spec fn has_opened_for(weeks: Size, plan: Plan, shop: Shop, earlier: Shop) -> Bool {
   weeks_open = shop.weeks_done() - earlier.weeks_done()
-  weeks_open == min(weeks, weeks_in_year - earlier.weeks_done()) and every good: Good {
-    shop.stock.bin(good).delivered
-        == earlier.stock.bin(good).delivered + weeks_open * plan.figure(good)
-      and (weeks_open == 0 or shop.stock.bin(good).on_shelf() <= plan.capacity(good))
-  }
+  weeks_open == min(weeks, weeks_in_year - earlier.weeks_done())
+    and shop.has_had_each_order_since(earlier, plan)
+    and every good: Good {
+      delivered = shop.stock.bin(good).delivered - earlier.stock.bin(good).delivered
+      (plan.supply(good) is :kept or delivered == weeks_open * plan.figure(good))
+        and (weeks_open == 0 or shop.stock.bin(good).on_shelf() <= plan.capacity(good))
+    }
 }
 
 fn Game.obey(edit self, command: Command) -> Text {
@@ -121,7 +123,7 @@ fn Game.obey(edit self, command: Command) -> Text {
 
   claim if command is :order(orders) {
     fails == orders.any(order => order.1 > (old @plan).capacity(order.0))
-      and (fails or @plan.has_applied_orders(orders, old @plan))
+      and (fails or @plan.has_applied_figures(:fixed, orders, old @plan))
   }
 
   match command {

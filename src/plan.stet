@@ -1,12 +1,16 @@
 // The player's decisions: how the shelf is shared out, and what's ordered each week.
 import ./goods { Good, good_count }
+import ./stock { Stock }
 
 pub const shelf_inches = 96
 
 pub type Inches = Int where 0 <= it <= shelf_inches
 
+// Whether a good's figure is a fixed order, or a level that the van tops it up to.
+pub type Supply = fixed | kept
+
 // `chosen_figure` may be more than now fits, so that the figure can come back with its shelf.
-data Slot { inches: Inches = 0, chosen_figure: Size = 0 }
+data Slot { inches: Inches = 0, supply: Supply = :fixed, chosen_figure: Size = 0 }
 
 pub type Plan { slots: [Slot; good_count] }
   // No more shelf is shared out than there is.
@@ -18,14 +22,27 @@ pub fn Plan.empty() -> Plan { Plan { slots: [Slot {}; good_count] } }
 
 pub fn Plan.inches(self, good: Good) -> Inches { @slots[Int(good)].inches }
 
+pub fn Plan.supply(self, good: Good) -> Supply { @slots[Int(good)].supply }
+
 pub fn Plan.chosen_figure(self, good: Good) -> Size { @slots[Int(good)].chosen_figure }
 
-// As much of the chosen figure as fits on the shelf.
+// The good's fixed order or its level, which is as much of the chosen figure as fits.
 pub fn Plan.figure(self, good: Good) -> Size {
   // No figure is larger than its shelf holds.
   claim result <= @inches(good) * good.per_inch
 
   min(@chosen_figure(good), @capacity(good))
+}
+
+// What the next van brings, when `leftovers` is what's on the shelves.
+pub fn Plan.order(self, good: Good, leftovers: Stock) -> Size {
+  // No order is larger than its shelf holds.
+  claim result <= @inches(good) * good.per_inch
+
+  match @supply(good) {
+    :fixed => @figure(good)
+    :kept => max(@figure(good) - leftovers.bin(good).on_shelf(), 0)
+  }
 }
 
 // How many items fit on this good's share of the shelf.
@@ -39,6 +56,7 @@ pub spec fn Plan.has_applied_shares(self, shares: [(Good, Inches)], earlier: Pla
   every good: Good {
     if shares.any(share => share.0 == good) {
       shares.has((good, @inches(good)))
+        and @supply(good) == earlier.supply(good)
         and @chosen_figure(good) == earlier.chosen_figure(good)
         and @figure(good) == min(earlier.chosen_figure(good), @capacity(good))
     } else {
@@ -60,8 +78,11 @@ pub fn Plan.share_shelf(edit self, shares: [(Good, Inches)]) {
   @slots = slots
 }
 
+// Each good has the chosen figure that it had, and is kept only if it was.
 pub spec fn Plan.has_same_chosen_figures(self, earlier: Plan) -> Bool {
-  every good: Good { @chosen_figure(good) == earlier.chosen_figure(good) }
+  every good: Good {
+    @supply(good) == earlier.supply(good) and @chosen_figure(good) == earlier.chosen_figure(good)
+  }
 }
 
 // Sharing out the shelf changes no chosen figure, so it leaves no trace once the shares are put
@@ -72,35 +93,50 @@ pub proof fn putting_back_leaves_no_trace(plan: Plan, earlier: Plan) {
   claim identical(plan, earlier)
 }
 
-// Each good that's named has its figure, which is now its chosen one. Nothing else has changed.
-pub spec fn Plan.has_applied_orders(self, orders: [(Good, Size)], earlier: Plan) -> Bool {
+// Each good that's named has that supply and its figure, which is now its chosen one. Nothing else
+// has changed.
+pub spec fn Plan.has_applied_figures(
+  self,
+  supply: Supply,
+  figures: [(Good, Size)],
+  earlier: Plan,
+) -> Bool {
   every good: Good {
-    @inches(good) == earlier.inches(good)
-      and if orders.any(order => order.0 == good) {
-        orders.has((good, @figure(good))) and @chosen_figure(good) == @figure(good)
-      } else {
-        @figure(good) == earlier.figure(good)
-          and @chosen_figure(good) == earlier.chosen_figure(good)
-      }
+    if figures.any(figure => figure.0 == good) {
+      figures.has((good, @figure(good)))
+        and @chosen_figure(good) == @figure(good)
+        and @supply(good) == supply
+        and @inches(good) == earlier.inches(good)
+    } else {
+      @slots[Int(good)] == earlier.slots[Int(good)]
+    }
   }
 }
 
-pub fn Plan.set_orders(edit self, orders: [(Good, Size)]) {
+fn Plan.set_figures(edit self, supply: Supply, figures: [(Good, Size)]) {
   claim if fails { identical(self, old self) }
-  claim fails == orders.any(order => order.1 > (old self).capacity(order.0))
-  claim if succeeds { @has_applied_orders(orders, old self) }
+  claim fails == figures.any(figure => figure.1 > (old self).capacity(figure.0))
+  claim if succeeds { @has_applied_figures(supply, figures, old self) }
 
-  for (good, count) in orders {
+  for (good, count) in figures {
     if count > @capacity(good) { fail Refusal.order_too_large(good, @capacity(good)) }
   }
 
-  for (good, count) in orders { @slots[Int(good)].chosen_figure = count }
+  for (good, count) in figures {
+    @slots[Int(good)].supply = supply
+    @slots[Int(good)].chosen_figure = count
+  }
 }
 
-// No share or figure has changed, and each figure has become the chosen one.
+pub fn Plan.set_orders(edit self, orders: [(Good, Size)]) { @set_figures(:fixed, orders) }
+
+pub fn Plan.set_levels(edit self, levels: [(Good, Size)]) { @set_figures(:kept, levels) }
+
+// No share, supply or figure has changed, and each figure has become the chosen one.
 pub spec fn Plan.has_made_cuts_final(self, earlier: Plan) -> Bool {
   every good: Good {
     @inches(good) == earlier.inches(good)
+      and @supply(good) == earlier.supply(good)
       and @figure(good) == earlier.figure(good)
       and @chosen_figure(good) == earlier.figure(good)
   }

@@ -40,3 +40,32 @@ test "an order doesn't grow back once its cut is final" {
   plan.share_shelf([(:rice, 4)])
   expect plan.figure(:rice) == 6
 }
+
+test "a kept good's order is its level less its leftovers, and never below 0" {
+  (left, order) = each((0, 10), (4, 6), (10, 0), (11, 0))
+  var plan = Plan.empty(), stock = Stock.new()
+  plan.share_shelf([(:rice, 4)])
+  stock.deliver(:rice, left, week: 1, capacity: 12)
+  plan.set_levels([(:rice, 10)])
+  expect plan.order(:rice, stock) == order
+  plan.set_orders([(:rice, 9)])
+  expect plan.order(:rice, stock) == 9
+}
+
+test "a level has to fit its shelf, or no good becomes kept" {
+  var plan = Plan.empty()
+  plan.share_shelf([(:rice, 2), (:eggs, 2)])
+  before = copy plan
+  expect plan.set_levels([(:rice, 6), (:eggs, 5)]) fails :order_too_large(:eggs, 4)
+  expect plan == before
+}
+
+test "a good stays kept with no shelf, even once the cut is final" {
+  var plan = Plan.empty()
+  plan.share_shelf([(:rice, 4)])
+  plan.set_levels([(:rice, 10)])
+  plan.share_shelf([(:rice, 0)])
+  plan.make_cuts_final()
+  plan.share_shelf([(:rice, 4)])
+  expect (plan.supply(:rice), plan.figure(:rice)) == (:kept, 0)
+}

@@ -210,19 +210,19 @@ fn Shop.serve_all(edit self, errands: [Errand], week: Week) {
 
 // There's no back room, so a shelf has its leftovers and its order, or else is full.
 spec fn on_shelf_at_opening(good: Good, leftovers: Stock, plan: Plan) -> Int {
-  min(leftovers.bin(good).on_shelf() + plan.figure(good), plan.capacity(good))
+  min(leftovers.bin(good).on_shelf() + plan.order(good, leftovers), plan.capacity(good))
 }
 
 fn unload_van(edit stock: Stock, plan: Plan, week: Week) {
   // The whole order arrives, and no shelf is left holding more than fits on it.
   claim every good: Good {
-    stock.bin(good).delivered == (old stock).bin(good).delivered + plan.figure(good)
+    stock.bin(good).delivered == (old stock).bin(good).delivered + plan.order(good, old stock)
       and stock.bin(good).on_shelf() == on_shelf_at_opening(good, old stock, plan)
       and stock.bin(good).sold == (old stock).bin(good).sold
   }
 
   for good in Good.all {
-    stock.deliver(good, plan.figure(good), week, plan.capacity(good))
+    stock.deliver(good, plan.order(good, stock), week, plan.capacity(good))
   }
 }
 
@@ -236,7 +236,7 @@ pub fn Shop.run_week(edit self, plan: Plan) {
 
   // All that was ordered is delivered.
   claim every good: Good {
-    @stock.bin(good).delivered == (old @stock).bin(good).delivered + plan.figure(good)
+    @stock.bin(good).delivered == (old @stock).bin(good).delivered + plan.order(good, old @stock)
   }
 
   // Those who come shop once for each meal that they had in mind, and nothing else is recorded.
@@ -265,6 +265,22 @@ pub fn Shop.run_week(edit self, plan: Plan) {
 
   @stock.throw_out_spoiled(week)
   @closing_stocks.push(@stock)
+}
+
+// Each week since then, the van has brought the plan's order for what the week before had left.
+pub spec fn Shop.has_had_each_order_since(self, earlier: Shop, plan: Plan) -> Bool {
+  first = earlier.weeks_done()
+  identical(
+    @stock,
+    if @weeks_done() > first { @closing_stocks[@weeks_done() - 1] } else { earlier.stock },
+  )
+    and every at in first..@weeks_done() {
+      leftovers = if at > first { @closing_stocks[at - 1] } else { earlier.stock }
+      every good: Good {
+        @closing_stocks[at].bin(good).delivered
+          == leftovers.bin(good).delivered + plan.order(good, leftovers)
+      }
+    }
 }
 
 // The shop after a whole year with one plan.

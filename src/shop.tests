@@ -9,6 +9,12 @@ fn full_shelves(shares: [(Good, Inches)]) -> Plan {
   plan
 }
 
+fn kept_full(shares: [(Good, Inches)]) -> Plan {
+  var plan = full_shelves(shares)
+  plan.set_levels(Good.all.map(good => (good, plan.capacity(good))))
+  plan
+}
+
 // A slow shop, written from the rules. Each item on a shelf is its good and its week of delivery.
 type Model {
   neighborhood: Neighborhood,
@@ -28,11 +34,16 @@ fn Model.remove_oldest(edit self, good: Good) {
   _ = @items.remove(@items.find_where(item => item.0 == good) else panic("it's on the shelf"))
 }
 
+fn Model.deliver_one(edit self, good: Good) {
+  @items.push((good, @week))
+  @delivered.push(good)
+}
+
 fn Model.deliver(edit self, plan: Plan) {
   for good in Good.all {
-    for _ in 0..plan.figure(good) {
-      @items.push((good, @week))
-      @delivered.push(good)
+    match plan.supply(good) {
+      :fixed => for _ in 0..plan.figure(good) { @deliver_one(good) }
+      :kept => while @count(good) < plan.figure(good) { @deliver_one(good) }
     }
 
     while @count(good) > plan.inches(good) * good.per_inch { @remove_oldest(good) }
@@ -111,7 +122,7 @@ fn expect_agreement(shop: Shop, model: Model) {
 }
 
 type Share = Int where 0 <= it <= 8
-type Step = share(Good, Share) | order(Good, Share) | run_week
+type Step = share(Good, Share) | order(Good, Share) | keep(Good, Share) | run_week
 
 test "the shop agrees with a slow model" (seed: Int, steps: List<Step>) {
   var shop = Shop.new(seed), plan = aunt.plan_for(seed)
@@ -120,6 +131,7 @@ test "the shop agrees with a slow model" (seed: Int, steps: List<Step>) {
     match step {
       :share(good, inches) => plan.share_shelf([(good, inches)]) catch :shelf_too_short(_) {}
       :order(good, count) => plan.set_orders([(good, min(count, plan.capacity(good)))])
+      :keep(good, level) => plan.set_levels([(good, min(level, plan.capacity(good)))])
       :run_week => {
         shop.run_week(plan)
         model.run_week(plan)
@@ -131,7 +143,8 @@ test "the shop agrees with a slow model" (seed: Int, steps: List<Step>) {
 
 // Generated runs are too short for goodwill to reach both of its limits, or for dry goods to spoil.
 test "the shop agrees with the model for a whole year" {
-  plan = each(Plan.empty(), aunt.plan_for(2), full_shelves(Good.all.map(good => (good, 4))))
+  shares: List<(Good, Inches)> = Good.all.map(good => (good, 4))
+  plan = each(Plan.empty(), aunt.plan_for(2), full_shelves(shares), kept_full(shares))
   var shop = Shop.new(2), model = Model { neighborhood: Neighborhood.new(2) }
   for _ in 0..52 {
     shop.run_week(plan)
