@@ -6,6 +6,7 @@ pub type Command =
   | show_shelf
   | share_shelf(List<(Good, Inches)>)
   | order(List<(Good, Size)>)
+  | keep(List<(Good, Size)>)
   | open(weeks: Size)
   | register(weeks: Size?)
   | chat
@@ -69,9 +70,10 @@ pub fn parse(line: Str) -> Command? {
   words = line.lower_ascii().replace(",", " ").words().map(word => "{word}")
   match words {
     [] => none
-    ["shelf"] | ["order"] => :show_shelf
+    ["shelf"] | ["order"] | ["keep"] => :show_shelf
     ["shelf", ..] => :share_shelf(parse_shares(words[1..]))
     ["order", ..] => :order(parse_amounts(words[1..]))
+    ["keep", ..] => :keep(parse_amounts(words[1..]))
     ["open"] => :open(1)
     ["open", ..] => :open(parse_weeks(words[1..]))
     ["register"] => :register(none)

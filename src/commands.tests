@@ -27,6 +27,13 @@ test "an amount is a whole number" {
   expect complaint("order eggs {amount}") == `Put a whole number after eggs, as in "eggs 4".`
 }
 
+test "levels are read as orders are, and refused in the same words" {
+  expect parse("KEEP Pasta 12, ri 0") == :keep([(:pasta, 12), (:rice, 0)])
+  rest = each("kale 1", "be 1", "eggs 1 egg 2", "eggs", "eggs -1", "eggs 99999999999999999999")
+  expect complaint("keep {rest}") == complaint("order {rest}")
+  expect complaint("keep {rest}") != "no complaint"
+}
+
 test "weeks are counted from 1" {
   expect parse("open") == :open(1)
   expect parse("register 4") == :register(4)
@@ -34,5 +41,5 @@ test "weeks are counted from 1" {
 }
 
 test "with no goods named, the shelf is shown" {
-  expect parse(each("shelf", "order")) == :show_shelf
+  expect parse(each("shelf", "order", "keep")) == :show_shelf
 }

@@ -17,6 +17,7 @@ const help = """
     shelf                   look over the shelf, the prices and your orders
     shelf tofu 3 pasta 4    give goods so many inches of shelf
     order tofu 6 pasta 0    order so many a week, until you say otherwise
+    keep pasta 12 rice 8    have the van top goods up to so many each week
     open, or open 4         open the shop for a week, or for several
     register, register 4    see what sold all year, or in the last few weeks
     chat                    spend an hour with last week's customers, for ${hourly_wage.to_int(:down)}
@@ -68,11 +69,11 @@ pub fn Game.respond(edit self, line: Str) -> Text {
   // A line that's blank or refused changes nothing.
   claim if Game.obey never called or Game.obey failed _ { identical(self, old self) }
 
-  // Only opening changes the shop. Only a share or an order changes the plan, except that opening
-  // makes its cuts final.
+  // Only opening changes the shop. Only a share, an order or a level changes the plan, except that
+  // opening makes its cuts final.
   claim identical(@shop, old @shop) or commands.parse(line) returned some(:open(_))
   claim identical(@plan, old @plan)
-    or commands.parse(line) returned some(:share_shelf(_) | :order(_))
+    or commands.parse(line) returned some(:share_shelf(_) | :order(_) | :keep(_))
     or (commands.parse(line) returned some(:open(_)) and @plan.has_made_cuts_final(old @plan))
 
   @obey(commands.parse(line) else return "") catch failure {
@@ -102,21 +103,21 @@ fn Game.obey(edit self, command: Command) -> Text {
 
   // Each command changes only its own part of the game.
   claim command is :open(_) or identical(@shop, old @shop)
-  claim command is :share_shelf(_) | :order(_) | :open(_) or identical(@plan, old @plan)
+  claim command is :share_shelf(_) | :order(_) | :keep(_) | :open(_) or identical(@plan, old @plan)
   claim command is :chat or identical(@notebook, old @notebook)
   claim command is :quit or @has_quit == old @has_quit
 
-  // Only an order or opening changes a chosen figure.
-  claim command is :order(_) | :open(_) or @plan.has_same_chosen_figures(old @plan)
+  // Only an order, a level or opening changes a chosen figure, or whether a good is kept.
+  claim command is :order(_) | :keep(_) | :open(_) or @plan.has_same_chosen_figures(old @plan)
 
-  // Opening is never refused. It follows the plan as it stood, and changes no share or order.
+  // Opening is never refused. It follows the plan as it stood, and changes no share or figure.
   claim if command is :open(weeks) {
     succeeds
       and has_opened_for(weeks, old @plan, @shop, old @shop)
       and @plan.has_made_cuts_final(old @plan)
   }
 
-  // The shares and orders that were typed go into the plan, and an order that fits isn't refused.
+  // What was typed goes into the plan, and an order or a level that fits isn't refused.
   claim if command is :share_shelf(shares) and succeeds {
     @plan.has_applied_shares(shares, old @plan)
   }
@@ -124,6 +125,11 @@ fn Game.obey(edit self, command: Command) -> Text {
   claim if command is :order(orders) {
     fails == orders.any(order => order.1 > (old @plan).capacity(order.0))
       and (fails or @plan.has_applied_figures(:fixed, orders, old @plan))
+  }
+
+  claim if command is :keep(levels) {
+    fails == levels.any(level => level.1 > (old @plan).capacity(level.0))
+      and (fails or @plan.has_applied_figures(:kept, levels, old @plan))
   }
 
   match command {
@@ -135,6 +141,10 @@ fn Game.obey(edit self, command: Command) -> Text {
     :order(orders) => {
       @plan.set_orders(orders)
       shelf_view.changes(@plan, @shop.stock, orders.map(order => order.0))
+    }
+    :keep(levels) => {
+      @plan.set_levels(levels)
+      shelf_view.changes(@plan, @shop.stock, levels.map(level => level.0))
     }
     :open(weeks) => @open(weeks)
     :register(weeks) => @show_register(weeks else weeks_in_year)

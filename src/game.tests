@@ -28,6 +28,16 @@ test "a refused command is explained, and changes nothing" {
   expect game.respond("shelf") == before
 }
 
+test "the welcome and the help have keep under order" {
+  var game = Game.new(1)
+  lines = """
+      order tofu 6 pasta 0    order so many a week, until you say otherwise
+      keep pasta 12 rice 8    have the van top goods up to so many each week
+      open, or open 4         open the shop for a week, or for several
+    """
+  expect game.welcome().contains("\n{lines}\n") and game.respond("help").contains("\n{lines}\n")
+}
+
 fn tape_in(reply: Str) -> Text { reply.cut_text("\n\n").0 }
 
 test "opening for several weeks is the same as opening for each" {
@@ -282,7 +292,7 @@ test "the count of households is for just the weeks that were opened" {
   expect reply.contains("\n\n{visitors} of the 30 households came in.")
 }
 
-type Verb = shelf | order | open | register | chat | notes | recipes | help
+type Verb = shelf | order | keep | open | register | chat | notes | recipes | help
 type Amount = Int where -1 <= it <= 30
 
 type Line =

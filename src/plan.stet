@@ -45,6 +45,9 @@ pub fn Plan.order(self, good: Good, leftovers: Stock) -> Size {
   }
 }
 
+// In the shelf's order.
+pub fn Plan.kept_goods(self) -> List<Good> { Good.all.filter(good => @supply(good) is :kept) }
+
 // How many items fit on this good's share of the shelf.
 pub fn Plan.capacity(self, good: Good) -> Size { @inches(good) * good.per_inch }
 

@@ -18,8 +18,15 @@ pub fn whole_shelf(plan: Plan, stock: Stock) -> Text {
       "{plan.inches(good)}",
       "{plan.capacity(good)}",
       "{stock.bin(good).on_shelf()}",
-      "{plan.figure(good)}",
+      "{plan.order(good, stock)}",
     ])
+  }
+
+  if not plan.kept_goods().is_empty() {
+    rows[0].push("Level")
+    for at, good in Good.all {
+      rows[at + 1].push(if plan.supply(good) is :kept { "{plan.figure(good)}" } else { "-" })
+    }
   }
 
   ([columns(rows), free_space(plan)] + overflow_warning(plan, stock, Good.all)).join("\n")
@@ -27,16 +34,16 @@ pub fn whole_shelf(plan: Plan, stock: Stock) -> Text {
 
 // Confirms a change to these goods.
 pub fn changes(plan: Plan, stock: Stock, goods: [Good]) -> Text {
-  lines = goods.map(good => describe_slot(plan, good))
+  lines = goods.map(good => describe_slot(plan, stock, good))
   (lines + [free_space(plan)] + overflow_warning(plan, stock, goods)).join("\n")
 }
 
-fn describe_slot(plan: Plan, good: Good) -> Text {
+fn describe_slot(plan: Plan, stock: Stock, good: Good) -> Text {
   if plan.inches(good) == 0 { return "{good.name}: no shelf, and none on order." }
-  order = if plan.figure(good) == 0 {
-    "none on order yet"
-  } else {
-    "{plan.figure(good)} a week on order"
+  order = match plan.supply(good) {
+    :kept => "kept at {plan.figure(good)}. The next van brings {plan.order(good, stock)}"
+    :fixed if plan.figure(good) == 0 => "none on order yet"
+    :fixed => "{plan.figure(good)} a week on order"
   }
 
   "{good.name}: {plan.inches(good).with_noun("inch", "inches")}, room for {plan.capacity(good)}, {order}."
@@ -48,7 +55,7 @@ fn free_space(plan: Plan) -> Text { "Free shelf: {plan.free_inches()} of {shelf_
 fn overflow_warning(plan: Plan, stock: Stock, goods: [Good]) -> List<Text> {
   var excesses = List<Text>()
   for good in goods {
-    excess = stock.bin(good).on_shelf() + plan.figure(good) - plan.capacity(good)
+    excess = stock.bin(good).on_shelf() + plan.order(good, stock) - plan.capacity(good)
     if excess > 0 { excesses.push("{excess} {good.name}") }
   }
 

@@ -392,3 +392,42 @@ test "word of a show that's over comes before the report" {
     """
   expect replay(transcript, seed: 5) == transcript
 }
+
+test "keep is refused as order is, and a refused line doesn't change which a good is on" {
+  transcript = """
+    > keep pasta 10 eggs 15
+    There's room for 14 eggs. Give it more shelf before you order more.
+    > keep tofu 1
+    There's room for 0 tofu. Give it more shelf before you order more.
+    > keep pasta
+    Put a whole number after pasta, as in "pasta 4".
+    > keep pasta 3 pasta 4
+    You named pasta twice.
+    > keep t 2
+    Do you mean tortillas or tofu or tomatoes?
+    > open
+    THE REGISTER, week 1
+      onions     23  $29.90        beans       7   $9.10
+      ketchup    11  $20.90        chicken     6  $33.00
+      cheddar     9  $32.40        tomatoes    6  $17.40
+      cabbage     9  $13.50        potatoes    4   $8.80
+      pasta       8  $12.00        eggs        4  $12.80
+      rice        8  $17.60        butter      4  $14.40
+      beef        8  $52.00        margarine   3   $4.80
+      bread       7  $18.20
+    Thrown out: 2 chicken.
+    Takings $296.80, less goods $141.60, waste $5.60 and rent $90.00.
+    Profit: $59.60
+
+    20 of the 30 households came in.
+    > keep eggs 14
+    eggs: 7 inches, room for 14, kept at 14. The next van brings 14.
+    Free shelf: 0 of 96 inches.
+    > order eggs 15
+    There's room for 14 eggs. Give it more shelf before you order more.
+    > shelf eggs 7
+    eggs: 7 inches, room for 14, kept at 14. The next van brings 14.
+    Free shelf: 0 of 96 inches.
+    """
+  expect replay(transcript, seed: 2) == transcript
+}
