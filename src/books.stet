@@ -14,6 +14,11 @@ pub fn Period.thrown_out(self, good: Good) -> Int {
   @after.bin(good).thrown_out - @before.bin(good).thrown_out
 }
 
+// The van comes once a week, so a good can't sell out twice in one.
+pub fn Period.weeks_sold_out(self, good: Good) -> Int {
+  @after.bin(good).sellouts - @before.bin(good).sellouts
+}
+
 pub fn Period.takings(self) -> Usd { Good.all.sum(good => good.price * @sold(good)) }
 
 pub fn Period.cost_of_sales(self) -> Usd { Good.all.sum(good => good.cost * @sold(good)) }

@@ -22,6 +22,7 @@ type Model {
   items: List<(Good, Int)> = [],
   delivered: List<Good> = [],
   sold: List<Good> = [],
+  weeks_sold_out: Set<(Good, Int)> = Set(),
   goodwill: List<Int> = List.filled(30, 60),
   attempts: List<Attempt> = [],
   visits: Int = 0,
@@ -71,7 +72,11 @@ fn Model.shop(edit self, meal: Meal, refuses: [Good]) -> Outcome {
     return :abandoned(missing)
   }
 
-  @sold.append(picks.filter_map(pick => pick.bought))
+  for good in picks.filter_map(pick => pick.bought) {
+    @sold.push(good)
+    if @count(good) == 0 { _ = @weeks_sold_out.add((good, @week)) }
+  }
+
   :cooked(picks)
 }
 
@@ -118,6 +123,8 @@ fn expect_agreement(shop: Shop, model: Model) {
     expect bin.on_shelf() == model.count(good)
     expect bin.delivered == model.delivered.count(item => item == good)
     expect bin.sold == model.sold.count(item => item == good)
+    expect shop.books_since(1).weeks_sold_out(good)
+      == model.weeks_sold_out.count(week => week.0 == good)
   }
 }
 

@@ -8,6 +8,7 @@ pub type Bin {
   pub readonly delivered: Int = 0,
   pub readonly sold: Int = 0,
   pub readonly thrown_out: Int = 0,
+  pub readonly sellouts: Int = 0,  // how often a customer bought the last one
 }
   // Every item delivered is on the shelf, sold or thrown out.
   claim @delivered == @sell_by.size + @sold + @thrown_out
@@ -35,6 +36,7 @@ fn Bin.sell_oldest(edit self) {
 
   _ = @sell_by.remove(0)
   @sold += 1
+  if @sell_by.is_empty() { @sellouts += 1 }
 }
 
 fn Bin.throw_out_spoiled(edit self, week: Int) {

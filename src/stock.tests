@@ -47,3 +47,20 @@ test "a shelf that has been taken away is cleared" {
   stock.deliver(:rice, 0, week: 2, capacity: 0)
   expect stock.counts(:rice) == (3, 0, 0, 3)
 }
+
+test "a good sells out when its last item is bought, and not when that's thrown out" {
+  var stock = Stock.new()
+  for good in [Good.bread, Good.beef, Good.rice] {
+    stock.deliver(good, 2, week: 1, capacity: 9)
+    stock.sell(good)
+  }
+
+  stock.sell(:bread)
+  stock.throw_out_spoiled(week: 1)
+  stock.deliver(:rice, 0, week: 2, capacity: 0)
+  stock.throw_out_spoiled(week: 2)
+  for good in Good.all {
+    expect not stock.has(good)
+    expect stock.bin(good).sellouts == if good is :bread { 1 } else { 0 }
+  }
+}
