@@ -8,6 +8,10 @@ const weekly_rent: Usd = 90
 // A run of whole weeks, and the stock at each end of it.
 pub data Period { first_week: Int, last_week: Int, before: Stock, after: Stock }
 
+pub fn Period.delivered(self, good: Good) -> Int {
+  @after.bin(good).delivered - @before.bin(good).delivered
+}
+
 pub fn Period.sold(self, good: Good) -> Int { @after.bin(good).sold - @before.bin(good).sold }
 
 pub fn Period.thrown_out(self, good: Good) -> Int {

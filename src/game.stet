@@ -4,6 +4,7 @@ import ./calendar { Week, season_of, weeks_in_year }
 import ./chat { NoChat, Notebook, hourly_wage }
 import ./commands { Command, Mistake }
 import ./goods { Good }
+import ./levels_view
 import ./neighborhood { CrazeNews, household_count }
 import ./notes_view
 import ./plan { Plan, Refusal }
@@ -177,7 +178,9 @@ fn Game.open(edit self, weeks: Size) -> Text {
   weeks_open = min(weeks, weeks_in_year - @shop.weeks_done())
   for _ in 0..weeks_open { @shop.run_week(@plan) }
 
-  var reply = register.tape(@shop.books_since(first_week))
+  books = @shop.books_since(first_week)
+  var reply = register.tape(books)
+  if levels_view.kept_goods(@plan, books) is some(kept) { reply.add("\n\n{kept}") }
   reply.add("\n\n{footfall(@shop.visits - earlier_visits, weeks_open)}")
   if @shop.neighborhood.craze.news(first_week, @shop.weeks_done()) is some(news) {
     reply.add("\n{street_talk(news)}")

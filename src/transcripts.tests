@@ -431,3 +431,130 @@ test "keep is refused as order is, and a refused line doesn't change which a goo
     """
   expect replay(transcript, seed: 2) == transcript
 }
+
+test "the van tops up kept goods, and each open says how their levels worked" {
+  transcript = """
+    > keep pasta 12 onions 30
+    pasta: 7 inches, room for 21, kept at 12. The next van brings 12.
+    onions: 8 inches, room for 32, kept at 30. The next van brings 30.
+    Free shelf: 0 of 96 inches.
+    > shelf
+    Good        Cost  Price  Keeps  Per inch  Inches  Holds  On shelf  Order  Level
+    bread      $1.20  $2.60   1 wk         2       8     16         0      7      -
+    tortillas  $1.10  $2.60   3 wk         3       0      0         0      0      -
+    pasta      $0.70  $1.50  40 wk         3       7     21         0     12     12
+    noodles    $0.90  $2.20  20 wk         3       0      0         0      0      -
+    rice       $1.00  $2.20  40 wk         3       4     12         0      8      -
+    potatoes   $1.00  $2.20   4 wk         2       5     10         0      5      -
+    eggs       $1.50  $3.20   3 wk         2       7     14         0      4      -
+    butter     $1.70  $3.60   4 wk         4       1      4         0      4      -
+    margarine  $0.80  $1.60  12 wk         4       6     24         0      3      -
+    cheddar    $1.80  $3.60   4 wk         4       6     24         0      9      -
+    feta       $1.90  $4.20   3 wk         4       0      0         0      0      -
+    beef       $3.40  $6.50   1 wk         2       4      8         0      8      -
+    chicken    $2.80  $5.50   1 wk         2       7     14         0      8      -
+    tofu       $1.30  $3.20   2 wk         3       0      0         0      0      -
+    beans      $0.60  $1.30  40 wk         4       8     32         0      9      -
+    tomatoes   $1.20  $2.90   1 wk         2       3      6         0      6      -
+    ketchup    $1.00  $1.90  30 wk         3      10     30         0     11      -
+    onions     $0.50  $1.30   4 wk         4       8     32         0     30     30
+    spinach    $1.10  $2.70   1 wk         2       0      0         0      0      -
+    cabbage    $0.70  $1.50   3 wk         2      12     24         0      9      -
+    Free shelf: 0 of 96 inches.
+    > open
+    THE REGISTER, week 1
+      onions     23  $29.90        beans       7   $9.10
+      ketchup    11  $20.90        chicken     6  $33.00
+      cheddar     9  $32.40        tomatoes    6  $17.40
+      cabbage     9  $13.50        potatoes    4   $8.80
+      pasta       8  $12.00        eggs        4  $12.80
+      rice        8  $17.60        butter      4  $14.40
+      beef        8  $52.00        margarine   3   $4.80
+      bread       7  $18.20
+    Thrown out: 2 chicken.
+    Takings $296.80, less goods $141.60, waste $5.60 and rent $90.00.
+    Profit: $59.60
+
+    Kept    Level  Delivered  Sold  Thrown out  Weeks sold out
+    pasta      12         12     8           0               0
+    onions     30         30    23           0               0
+
+    20 of the 30 households came in.
+    > shelf
+    Good        Cost  Price  Keeps  Per inch  Inches  Holds  On shelf  Order  Level
+    bread      $1.20  $2.60   1 wk         2       8     16         0      7      -
+    tortillas  $1.10  $2.60   3 wk         3       0      0         0      0      -
+    pasta      $0.70  $1.50  40 wk         3       7     21         4      8     12
+    noodles    $0.90  $2.20  20 wk         3       0      0         0      0      -
+    rice       $1.00  $2.20  40 wk         3       4     12         0      8      -
+    potatoes   $1.00  $2.20   4 wk         2       5     10         1      5      -
+    eggs       $1.50  $3.20   3 wk         2       7     14         0      4      -
+    butter     $1.70  $3.60   4 wk         4       1      4         0      4      -
+    margarine  $0.80  $1.60  12 wk         4       6     24         0      3      -
+    cheddar    $1.80  $3.60   4 wk         4       6     24         0      9      -
+    feta       $1.90  $4.20   3 wk         4       0      0         0      0      -
+    beef       $3.40  $6.50   1 wk         2       4      8         0      8      -
+    chicken    $2.80  $5.50   1 wk         2       7     14         0      8      -
+    tofu       $1.30  $3.20   2 wk         3       0      0         0      0      -
+    beans      $0.60  $1.30  40 wk         4       8     32         2      9      -
+    tomatoes   $1.20  $2.90   1 wk         2       3      6         0      6      -
+    ketchup    $1.00  $1.90  30 wk         3      10     30         0     11      -
+    onions     $0.50  $1.30   4 wk         4       8     32         7     23     30
+    spinach    $1.10  $2.70   1 wk         2       0      0         0      0      -
+    cabbage    $0.70  $1.50   3 wk         2      12     24         0      9      -
+    Free shelf: 0 of 96 inches.
+    > open 4
+    THE REGISTER, weeks 2 to 5
+      onions     97  $126.10        cheddar    27   $97.20
+      pasta      46   $69.00        bread      24   $62.40
+      ketchup    43   $81.70        tomatoes   24   $69.60
+      beans      36   $46.80        butter     16   $57.60
+      cabbage    35   $52.50        potatoes   15   $33.00
+      rice       32   $70.40        eggs       15   $48.00
+      beef       32  $208.00        margarine   7   $11.20
+      chicken    32  $176.00
+    Thrown out: 4 bread.
+    Takings $1,209.50, less goods $576.70, waste $4.80 and rent $360.00.
+    Profit: $268.00
+
+    Kept    Level  Delivered  Sold  Thrown out  Weeks sold out
+    pasta      12         43    46           0               2
+    onions     30         95    97           0               0
+
+    About 19 of the 30 households came in each week.
+    """
+  expect replay(transcript, seed: 2) == transcript
+}
+
+test "a long open adds up the kept goods' weeks" {
+  transcript = """
+    > keep chicken 14 beef 8 tofu 0 potatoes 10
+    chicken: 7 inches, room for 14, kept at 14. The next van brings 14.
+    beef: 4 inches, room for 8, kept at 8. The next van brings 8.
+    tofu: no shelf, and none on order.
+    potatoes: 5 inches, room for 10, kept at 10. The next van brings 10.
+    Free shelf: 0 of 96 inches.
+    > open 4
+    THE REGISTER, weeks 1 to 4
+      onions     96  $124.80        cheddar    30  $108.00
+      pasta      44   $66.00        bread      25   $65.00
+      ketchup    42   $79.80        tomatoes   24   $69.60
+      cabbage    36   $54.00        potatoes   17   $37.40
+      beef       32  $208.00        eggs       16   $51.20
+      chicken    32  $176.00        butter     16   $57.60
+      beans      32   $41.60        margarine   9   $14.40
+      rice       30   $66.00
+    Thrown out: 24 chicken and 3 bread.
+    Takings $1,219.40, less goods $581.80, waste $70.80 and rent $360.00.
+    Profit: $206.80
+
+    Kept      Level  Delivered  Sold  Thrown out  Weeks sold out
+    potatoes     10         23    17           0               0
+    beef          8         32    32           0               4
+    chicken      14         56    32          24               0
+    tofu          0          0     0           0               0
+
+    About 20 of the 30 households came in each week.
+    """
+  expect replay(transcript, seed: 2) == transcript
+}
