@@ -558,3 +558,245 @@ test "a long open adds up the kept goods' weeks" {
     """
   expect replay(transcript, seed: 2) == transcript
 }
+
+test "an order puts a kept good back on a fixed order" {
+  transcript = """
+    > keep cabbage 10 marg 6
+    cabbage: 12 inches, room for 24, kept at 10. The next van brings 10.
+    margarine: 6 inches, room for 24, kept at 6. The next van brings 6.
+    Free shelf: 0 of 96 inches.
+    > open 2
+    THE REGISTER, weeks 1 to 2
+      onions     45   $58.50        chicken    14   $77.00
+      ketchup    22   $41.80        bread      13   $33.80
+      pasta      20   $30.00        tomatoes   12   $34.80
+      cheddar    17   $61.20        eggs        8   $25.60
+      cabbage    17   $25.50        butter      8   $28.80
+      beef       16  $104.00        potatoes    7   $15.40
+      beans      16   $20.80        margarine   5    $8.00
+      rice       15   $33.00
+    Thrown out: 2 chicken and 1 bread.
+    Takings $598.20, less goods $285.80, waste $6.80 and rent $180.00.
+    Profit: $125.60
+
+    Kept       Level  Delivered  Sold  Thrown out  Weeks sold out
+    margarine      6         10     5           0               0
+    cabbage       10         20    17           0               1
+
+    About 20 of the 30 households came in each week.
+    > order cabbage 3
+    cabbage: 12 inches, room for 24, 3 a week on order.
+    Free shelf: 0 of 96 inches.
+    > open
+    THE REGISTER, week 3
+      onions     26  $33.80        bread       6  $15.60
+      pasta      12  $18.00        tomatoes    6  $17.40
+      beans      11  $14.30        cabbage     6   $9.00
+      ketchup    10  $19.00        potatoes    5  $11.00
+      rice        8  $17.60        eggs        4  $12.80
+      beef        8  $52.00        butter      4  $14.40
+      chicken     8  $44.00        margarine   3   $4.80
+      cheddar     7  $25.20
+    Thrown out: 1 bread.
+    Takings $308.90, less goods $147.00, waste $1.20 and rent $90.00.
+    Profit: $70.70
+
+    Kept       Level  Delivered  Sold  Thrown out  Weeks sold out
+    margarine      6          1     3           0               0
+
+    19 of the 30 households came in.
+    > order margarine 2
+    margarine: 6 inches, room for 24, 2 a week on order.
+    Free shelf: 0 of 96 inches.
+    > keep
+    Good        Cost  Price  Keeps  Per inch  Inches  Holds  On shelf  Order
+    bread      $1.20  $2.60   1 wk         2       8     16         0      7
+    tortillas  $1.10  $2.60   3 wk         3       0      0         0      0
+    pasta      $0.70  $1.50  40 wk         3       7     21         1     11
+    noodles    $0.90  $2.20  20 wk         3       0      0         0      0
+    rice       $1.00  $2.20  40 wk         3       4     12         1      8
+    potatoes   $1.00  $2.20   4 wk         2       5     10         3      5
+    eggs       $1.50  $3.20   3 wk         2       7     14         0      4
+    butter     $1.70  $3.60   4 wk         4       1      4         0      4
+    margarine  $0.80  $1.60  12 wk         4       6     24         3      2
+    cheddar    $1.80  $3.60   4 wk         4       6     24         3      9
+    feta       $1.90  $4.20   3 wk         4       0      0         0      0
+    beef       $3.40  $6.50   1 wk         2       4      8         0      8
+    chicken    $2.80  $5.50   1 wk         2       7     14         0      8
+    tofu       $1.30  $3.20   2 wk         3       0      0         0      0
+    beans      $0.60  $1.30  40 wk         4       8     32         0      9
+    tomatoes   $1.20  $2.90   1 wk         2       3      6         0      6
+    ketchup    $1.00  $1.90  30 wk         3      10     30         1     11
+    onions     $0.50  $1.30   4 wk         4       8     32         1     24
+    spinach    $1.10  $2.70   1 wk         2       0      0         0      0
+    cabbage    $0.70  $1.50   3 wk         2      12     24         0      3
+    Free shelf: 0 of 96 inches.
+    > open
+    THE REGISTER, week 4
+      onions     25  $32.50        tomatoes    6  $17.40
+      pasta      12  $18.00        bread       5  $13.00
+      ketchup    10  $19.00        potatoes    4   $8.80
+      beef        8  $52.00        eggs        4  $12.80
+      chicken     8  $44.00        butter      4  $14.40
+      rice        7  $15.40        cabbage     3   $4.50
+      beans       7   $9.10        margarine   2   $3.20
+      cheddar     6  $21.60
+    Thrown out: 2 bread.
+    Takings $285.70, less goods $136.20, waste $2.40 and rent $90.00.
+    Profit: $57.10
+
+    19 of the 30 households came in.
+    > help
+      shelf                   look over the shelf, the prices and your orders
+      shelf tofu 3 pasta 4    give goods so many inches of shelf
+      order tofu 6 pasta 0    order so many a week, until you say otherwise
+      keep pasta 12 rice 8    have the van top goods up to so many each week
+      open, or open 4         open the shop for a week, or for several
+      register, register 4    see what sold all year, or in the last few weeks
+      chat                    spend an hour with last week's customers, for $8
+      notes, notes 4          add up what you've heard all year, or lately
+      recipes                 see what goes into each meal
+      help                    show this list
+      quit                    give up the shop
+
+    The van comes as each week starts. There's no back room, so if a delivery
+    doesn't fit, the oldest stock is thrown out. So is anything that spoils.
+    """
+  expect replay(transcript, seed: 2) == transcript
+}
+
+test "a level follows its shelf, and opening makes its cut final" {
+  transcript = """
+    > keep onions 30
+    onions: 8 inches, room for 32, kept at 30. The next van brings 30.
+    Free shelf: 0 of 96 inches.
+    > shelf onions 2
+    onions: 2 inches, room for 8, kept at 8. The next van brings 8.
+    Free shelf: 6 of 96 inches.
+    > shelf onions 0
+    onions: no shelf, and none on order.
+    Free shelf: 8 of 96 inches.
+    > shelf onions 8
+    onions: 8 inches, room for 32, kept at 30. The next van brings 30.
+    Free shelf: 0 of 96 inches.
+    > shelf onions 5
+    onions: 5 inches, room for 20, kept at 20. The next van brings 20.
+    Free shelf: 3 of 96 inches.
+    > open
+    THE REGISTER, week 1
+      onions     20  $26.00        beans       7   $9.10
+      ketchup    11  $20.90        chicken     6  $33.00
+      cheddar     9  $32.40        tomatoes    6  $17.40
+      cabbage     9  $13.50        potatoes    4   $8.80
+      pasta       8  $12.00        eggs        4  $12.80
+      rice        8  $17.60        butter      4  $14.40
+      beef        8  $52.00        margarine   3   $4.80
+      bread       7  $18.20
+    Thrown out: 2 chicken.
+    Takings $292.90, less goods $140.10, waste $5.60 and rent $90.00.
+    Profit: $57.20
+
+    Kept    Level  Delivered  Sold  Thrown out  Weeks sold out
+    onions     20         20    20           0               1
+
+    20 of the 30 households came in.
+    > shelf onions 8
+    onions: 8 inches, room for 32, kept at 20. The next van brings 20.
+    Free shelf: 0 of 96 inches.
+    > shelf onions 0
+    onions: no shelf, and none on order.
+    Free shelf: 8 of 96 inches.
+    > open
+    THE REGISTER, week 2
+      pasta      12  $18.00        eggs        4  $12.80
+      ketchup    11  $20.90        butter      4  $14.40
+      cheddar     8  $28.80        rice        2   $4.40
+      beef        8  $52.00        chicken     2  $11.00
+      beans       8  $10.40        potatoes    1   $2.20
+      bread       7  $18.20        margarine   1   $1.60
+      tomatoes    6  $17.40
+    Thrown out: 6 chicken.
+    Takings $212.10, less goods $103.60, waste $16.80 and rent $90.00.
+    Profit: $1.70
+
+    Kept    Level  Delivered  Sold  Thrown out  Weeks sold out
+    onions      0          0     0           0               0
+
+    19 of the 30 households came in.
+    > shelf onions 8
+    onions: 8 inches, room for 32, kept at 0. The next van brings 0.
+    Free shelf: 0 of 96 inches.
+    """
+  expect replay(transcript, seed: 2) == transcript
+}
+
+test "stock above a level stays to be sold, unless it no longer fits" {
+  transcript = """
+    > open 12
+    THE REGISTER, weeks 1 to 12
+      onions     274  $356.20        chicken     83  $456.50
+      pasta      124  $186.00        tomatoes    72  $208.80
+      ketchup    122  $231.80        bread       71  $184.60
+      cabbage    102  $153.00        potatoes    51  $112.20
+      beans       99  $128.70        butter      47  $169.20
+      beef        96  $624.00        eggs        40  $128.00
+      cheddar     93  $334.80        margarine   24   $38.40
+      rice        89  $195.80
+    Thrown out: 13 bread, 13 chicken, 10 onions, 7 potatoes and 3 rice.
+    Takings $3,508.00, less goods $1,673.50, waste $67.00 and rent $1,080.00.
+    Profit: $687.50
+
+    About 17 of the 30 households came in each week.
+    > keep ketchup 5 cabbage 0 margarine 2
+    ketchup: 10 inches, room for 30, kept at 5. The next van brings 0.
+    cabbage: 12 inches, room for 24, kept at 0. The next van brings 0.
+    margarine: 6 inches, room for 24, kept at 2. The next van brings 0.
+    Free shelf: 0 of 96 inches.
+    > shelf ketchup 1
+    ketchup: 1 inch, room for 3, kept at 3. The next van brings 0.
+    Free shelf: 9 of 96 inches.
+    To make room when the van comes, you'll throw out 7 ketchup.
+    > open
+    THE REGISTER, week 13
+      onions     13  $16.90        margarine   4   $6.40
+      pasta       8  $12.00        chicken     4  $22.00
+      cheddar     8  $28.80        cabbage     4   $6.00
+      beef        8  $52.00        rice        3   $6.60
+      bread       6  $15.60        ketchup     3   $5.70
+      tomatoes    6  $17.40        potatoes    2   $4.40
+      eggs        4  $12.80        beans       1   $1.30
+      butter      4  $14.40
+    Thrown out: 7 ketchup, 4 chicken, 1 bread and 1 butter.
+    Takings $222.30, less goods $106.70, waste $21.10 and rent $90.00.
+    Profit: $4.50
+
+    Kept       Level  Delivered  Sold  Thrown out  Weeks sold out
+    margarine      2          0     4           0               0
+    ketchup        3          0     3           7               1
+    cabbage        0          0     4           0               0
+
+    17 of the 30 households came in.
+    > open 3
+    THE REGISTER, weeks 14 to 16
+      onions     37   $48.10        beans       9   $11.70
+      cheddar    27   $97.20        ketchup     9   $17.10
+      beef       20  $130.00        rice        6   $13.20
+      tomatoes   18   $52.20        chicken     6   $33.00
+      pasta      14   $21.00        eggs        5   $16.00
+      bread      11   $28.60        margarine   5    $8.00
+      butter     11   $39.60        cabbage     2    $3.00
+      potatoes   10   $22.00
+    Thrown out: 32 onions, 18 chicken, 17 rice, 16 pasta, 10 bread, 7 eggs, 7
+    beans, 5 potatoes, 4 beef, 1 butter and 1 cheddar.
+    Takings $540.70, less goods $258.50, waste $143.40 and rent $270.00.
+    Profit: -$131.20
+
+    Kept       Level  Delivered  Sold  Thrown out  Weeks sold out
+    margarine      2          0     5           0               0
+    ketchup        3          9     9           0               3
+    cabbage        0          0     2           0               1
+
+    About 13 of the 30 households came in each week.
+    """
+  expect replay(transcript, seed: 2) == transcript
+}
