@@ -800,3 +800,186 @@ test "stock above a level stays to be sold, unless it no longer fits" {
     """
   expect replay(transcript, seed: 2) == transcript
 }
+
+test "spoiling and an empty shelf aren't selling out, and the register has no kept goods" {
+  transcript = """
+    > keep chicken 14 beef 8 tofu 0 potatoes 10
+    chicken: 7 inches, room for 14, kept at 14. The next van brings 14.
+    beef: 4 inches, room for 8, kept at 8. The next van brings 8.
+    tofu: no shelf, and none on order.
+    potatoes: 5 inches, room for 10, kept at 10. The next van brings 10.
+    Free shelf: 0 of 96 inches.
+    > open
+    THE REGISTER, week 1
+      onions     23  $29.90        beans       7   $9.10
+      ketchup    11  $20.90        chicken     6  $33.00
+      cheddar     9  $32.40        tomatoes    6  $17.40
+      cabbage     9  $13.50        potatoes    4   $8.80
+      pasta       8  $12.00        eggs        4  $12.80
+      rice        8  $17.60        butter      4  $14.40
+      beef        8  $52.00        margarine   3   $4.80
+      bread       7  $18.20
+    Thrown out: 8 chicken.
+    Takings $296.80, less goods $141.60, waste $22.40 and rent $90.00.
+    Profit: $42.80
+
+    Kept      Level  Delivered  Sold  Thrown out  Weeks sold out
+    potatoes     10         10     4           0               0
+    beef          8          8     8           0               1
+    chicken      14         14     6           8               0
+    tofu          0          0     0           0               0
+
+    20 of the 30 households came in.
+    > open
+    THE REGISTER, week 2
+      onions     22  $28.60        rice        7  $15.40
+      pasta      12  $18.00        cabbage     7  $10.50
+      ketchup    11  $20.90        tomatoes    6  $17.40
+      chicken     9  $49.50        eggs        4  $12.80
+      cheddar     8  $28.80        butter      4  $14.40
+      beef        8  $52.00        potatoes    3   $6.60
+      beans       8  $10.40        margarine   1   $1.60
+      bread       7  $18.20
+    Thrown out: 5 chicken.
+    Takings $305.10, less goods $146.10, waste $14.00 and rent $90.00.
+    Profit: $55.00
+
+    Kept      Level  Delivered  Sold  Thrown out  Weeks sold out
+    potatoes     10          4     3           0               0
+    beef          8          8     8           0               1
+    chicken      14         14     9           5               0
+    tofu          0          0     0           0               0
+
+    19 of the 30 households came in.
+    > open
+    THE REGISTER, week 3
+      onions     27  $35.10        cheddar     7  $25.20
+      pasta      13  $19.50        bread       6  $15.60
+      beans      11  $14.30        potatoes    6  $13.20
+      ketchup    11  $20.90        tomatoes    6  $17.40
+      cabbage    11  $16.50        eggs        4  $12.80
+      chicken     9  $49.50        butter      4  $14.40
+      rice        8  $17.60        margarine   3   $4.80
+      beef        8  $52.00
+    Thrown out: 5 chicken and 1 bread.
+    Takings $328.80, less goods $156.50, waste $15.20 and rent $90.00.
+    Profit: $67.10
+
+    Kept      Level  Delivered  Sold  Thrown out  Weeks sold out
+    potatoes     10          3     6           0               0
+    beef          8          8     8           0               1
+    chicken      14         14     9           5               0
+    tofu          0          0     0           0               0
+
+    20 of the 30 households came in.
+    > open
+    THE REGISTER, week 4
+      onions     24  $31.20        beans       6   $7.80
+      pasta      11  $16.50        tomatoes    6  $17.40
+      ketchup     9  $17.10        bread       5  $13.00
+      cabbage     9  $13.50        potatoes    4   $8.80
+      beef        8  $52.00        eggs        4  $12.80
+      chicken     8  $44.00        butter      4  $14.40
+      rice        7  $15.40        margarine   2   $3.20
+      cheddar     6  $21.60
+    Thrown out: 6 chicken and 2 bread.
+    Takings $288.70, less goods $137.60, waste $19.20 and rent $90.00.
+    Profit: $41.90
+
+    Kept      Level  Delivered  Sold  Thrown out  Weeks sold out
+    potatoes     10          6     4           0               0
+    beef          8          8     8           0               1
+    chicken      14         14     8           6               0
+    tofu          0          0     0           0               0
+
+    19 of the 30 households came in.
+    > register 4
+    THE REGISTER, weeks 1 to 4
+      onions     96  $124.80        cheddar    30  $108.00
+      pasta      44   $66.00        bread      25   $65.00
+      ketchup    42   $79.80        tomatoes   24   $69.60
+      cabbage    36   $54.00        potatoes   17   $37.40
+      beef       32  $208.00        eggs       16   $51.20
+      chicken    32  $176.00        butter     16   $57.60
+      beans      32   $41.60        margarine   9   $14.40
+      rice       30   $66.00
+    Thrown out: 24 chicken and 3 bread.
+    Takings $1,219.40, less goods $581.80, waste $70.80 and rent $360.00.
+    Profit: $206.80
+    """
+  expect replay(transcript, seed: 2) == transcript
+}
+
+test "a year of kept goods is set beside Aunt Vera's fixed orders" {
+  transcript = """
+    > keep onions 32 pasta 21 ketchup 30 beans 32
+    onions: 8 inches, room for 32, kept at 32. The next van brings 32.
+    pasta: 7 inches, room for 21, kept at 21. The next van brings 21.
+    ketchup: 10 inches, room for 30, kept at 30. The next van brings 30.
+    beans: 8 inches, room for 32, kept at 32. The next van brings 32.
+    Free shelf: 0 of 96 inches.
+    > open 99
+    THE REGISTER, weeks 1 to 52
+      onions     1090  $1,417.00        tomatoes    310    $899.00
+      ketchup     468    $889.20        chicken     289  $1,589.50
+      beans       449    $583.70        bread       288    $748.80
+      pasta       446    $669.00        potatoes    215    $473.00
+      beef        407  $2,645.50        butter      202    $727.20
+      cheddar     381  $1,371.60        eggs        101    $323.20
+      cabbage     368    $552.00        margarine    65    $104.00
+      rice        347    $763.40
+    Thrown out: 127 chicken, 99 eggs, 92 cabbage, 76 bread, 69 margarine, 69
+    cheddar, 61 rice, 45 potatoes, 9 beef, 6 butter and 2 tomatoes.
+    Takings $13,756.10, less goods $6,557.50, waste $988.30 and rent $4,680.00.
+    Profit: $1,530.30
+
+    Kept     Level  Delivered  Sold  Thrown out  Weeks sold out
+    pasta       21        458   446           0               0
+    beans       32        475   449           0               0
+    ketchup     30        492   468           0               0
+    onions      32       1102  1090           0               0
+
+    About 15 of the 30 households came in each week.
+    For a while, everyone was talking about a dish from a cooking show.
+
+    THE YEAR'S REPORT
+               Came in           Got    Bought a     Went   Gave up   Sold as a
+    Good           for   Sold     it  substitute  without  the meal  substitute
+    onions       1,497  1,090  1,090           0        0       407           0
+    tomatoes     1,037    310    310         445        5       277           0
+    beef           862    407    407         173       20       262           0
+    spinach        502      0      0         221       86       195           0
+    pasta          419    446    384           0        0        35          62
+    tortillas      406      0      0         275       25       106           0
+    cheddar        389    381    258           0        0       131         123
+    beans          354    449    315           0        0        39         134
+    feta           321      0      0         123       29       169           0
+    butter         319    202    202          65        0        52           0
+    rice           309    347    173           7        0       129         174
+    chicken        286    289    237          13        0        36          52
+    potatoes       267    215    208           0        0        59           7
+    bread          227    288    179           0        1        47         109
+    cabbage        197    368    147           0        2        48         221
+    tofu           129      0      0           0        0       129           0
+    eggs           108    101    101           0        0         7           0
+    noodles         75      0      0          70        0         5           0
+    ketchup         26    468     23           0        0         3         445
+    margarine        0     65      0           0        0         0          65
+
+    The register flattered ketchup: you sold 468, but people came in for 26.
+    The register hid spinach: people came in for 502, but you sold 0.
+    The meal most often abandoned was a Greek salad (162 times).
+    The cooking show's dish was tacos.
+
+    Of 3,917 meals in the neighborhood, you supplied 406 just as planned, 1,043
+    were made with what you had, 545 were abandoned and 1,923 went to the
+    supermarket.
+    Of 6,219 items delivered, 5,426 were sold, 655 were thrown out and 138 are on
+    the shelf.
+
+    Your profit for the year: $1,530.30, after $0.00 in wages.
+    Had you changed nothing: $1,099.90.
+    People are surprised to hear that the shop is still open.
+    """
+  expect replay(transcript, seed: 2) == transcript
+}
