@@ -330,19 +330,34 @@ type ShelfModel {
   inches: Map<Good, Int> = Map(),
   last_opened_with: Map<Good, Int> = Map(),
   accepted_since: Map<Good, Int> = Map(),
+  is_kept: Map<Good, Bool> = Map(),
 }
 
 fn ShelfModel.holds(self, good: Good) -> Int { @inches[good] * good.per_inch }
 
-fn ShelfModel.order(self, good: Good) -> Int {
+fn ShelfModel.figure(self, good: Good) -> Int {
   min(@accepted_since.get(good) else @last_opened_with[good], @holds(good))
 }
 
-// The inches and the order in that good's row, in the reply to `shelf`.
-fn share_and_order(shelf: Str, good: Good) -> (Int, Int) {
-  row = shelf.lines()[Int(good) + 1].words().map(word => word.to_int())
-  [.., some(inches), _, _, some(order)] = row else panic("a row ends with four numbers")
-  (inches, order)
+fn ShelfModel.order(self, good: Good, left: Int) -> Int {
+  if not @is_kept[good] { return @figure(good) }
+  if left > @figure(good) { 0 } else { @figure(good) - left }
+}
+
+// What's in the last column, or none if there's no such column.
+fn ShelfModel.level(self, good: Good) -> Text? {
+  if @is_kept[good] { return "{@figure(good)}" }
+  if @is_kept.values().has(true) { "-" } else { none }
+}
+
+data ShelfRow { inches: Int, order: Int, level: Text? }
+
+// That good's row, in the reply to `shelf`.
+fn row_for(shelf: Str, good: Good) -> ShelfRow {
+  words = shelf.lines()[Int(good) + 1].words().map(word => "{word}")
+  [some(inches), _, _, some(order)] =
+    words[6..10].map(word => word.to_int()) else panic("Inches and Order are numbers")
+  ShelfRow { inches, order, level: words.get(10) }
 }
 
 // With few goods, steps often name the same one. Aunt Vera stocks the first two.
@@ -353,7 +368,7 @@ table FewGoods | good: Good {
 }
 
 type Figure = Int where 0 <= it <= 10
-type Move = share(FewGoods, Figure) | order(FewGoods, Figure) | open | chat
+type Move = share(FewGoods, Figure) | order(FewGoods, Figure) | keep(FewGoods, Figure) | open | chat
 
 test "the orders that are shown and delivered agree with a slow model" (
   seed: Int,
@@ -362,9 +377,10 @@ test "the orders that are shown and delivered agree with a slow model" (
   var game = Game.new(seed), model = ShelfModel {}
   inherited = game.respond("shelf")
   for good in Good.all {
-    (inches, order) = share_and_order(inherited, good)
-    model.inches[good] = inches
-    model.last_opened_with[good] = order
+    row = row_for(inherited, good)
+    model.inches[good] = row.inches
+    model.last_opened_with[good] = row.order
+    model.is_kept[good] = false
   }
 
   for move in moves.first_items(40) + [Move.open] {
@@ -375,16 +391,20 @@ test "the orders that are shown and delivered agree with a slow model" (
           model.inches[few.good] = inches
         }
       }
-      :order(few, count) => {
-        _ = game.respond("order {few.name} {count}")
-        if count <= model.holds(few.good) { model.accepted_since[few.good] = count }
+      :order(few, count) | :keep(few, count) => {
+        _ = game.respond("{if move is :keep(_, _) { "keep" } else { "order" }} {few.name} {count}")
+        if count <= model.holds(few.good) {
+          model.accepted_since[few.good] = count
+          model.is_kept[few.good] = move is :keep(_, _)
+        }
       }
       :open => {
-        before = Good.all.map(good => game.shop.stock.bin(good).delivered)
+        before = copy game.shop.stock
         _ = game.respond("open")
         for good in Good.all {
-          expect game.shop.stock.bin(good).delivered == before[Int(good)] + model.order(good)
-          model.last_opened_with[good] = model.order(good)
+          expect game.shop.stock.bin(good).delivered
+            == before.bin(good).delivered + model.order(good, before.bin(good).on_shelf())
+          model.last_opened_with[good] = model.figure(good)
         }
 
         model.accepted_since.clear()
@@ -394,17 +414,65 @@ test "the orders that are shown and delivered agree with a slow model" (
 
     shelf = game.respond("shelf")
     for good in Good.all {
-      expect share_and_order(shelf, good) == (model.inches[good], model.order(good))
+      expect row_for(shelf, good) == ShelfRow {
+        inches: model.inches[good],
+        order: model.order(good, game.shop.stock.bin(good).on_shelf()),
+        level: model.level(good),
+      }
     }
+  }
+}
+
+// Keeps each of those goods whose level fits its shelf.
+fn game_keeping(seed: Int, levels: [(Good, Amount)]) -> Game {
+  var game = Game.new(seed)
+  for (good, level) in levels { _ = game.respond("keep {good.name} {level}") }
+  game
+}
+
+// Delivered, sold, thrown out and weeks sold out, or none if the reply has no such row.
+fn kept_row(reply: Str, good: Good) -> List<Int>? {
+  rows = (try reply.cut_text("Weeks sold out\n").1).cut_text("\n\n").0.lines()
+  row = try rows.first_where(line => line.starts_with("{good.name} "))
+  row.words().list()[2..].map(word => word.to_int() else panic("the figures are plain numbers"))
+}
+
+fn expect_same_shop(shop: Shop, other: Shop) {
+  expect shop.attempts == other.attempts and shop.goodwill == other.goodwill
+  expect (shop.weeks_done(), shop.visits, shop.supermarket_meals)
+    == (other.weeks_done(), other.visits, other.supermarket_meals)
+  for week in 1..=shop.weeks_done() { expect shop.books_since(week) == other.books_since(week) }
+}
+
+test "with kept goods, a long open does what single ones do, and its table adds up theirs" (
+  seed: Int,
+  levels: List<(Good, Amount)>,
+  shares: List<(Good, Figure)>,
+  weeks: Stretch,
+) {
+  var at_once = game_keeping(seed, levels)
+  _ = at_once.respond("open 2")
+  for (good, inches) in shares { _ = at_once.respond("shelf {good.name} {inches}") }
+  var one_by_one = copy at_once
+
+  reply = at_once.respond("open {weeks}")
+  replies = List.filled_by(weeks, _ => one_by_one.respond("open"))
+  expect at_once.plan == one_by_one.plan
+  expect_same_shop(at_once.shop, one_by_one.shop)
+  for good in Good.all {
+    rows = replies.filter_map(single => kept_row(single, good))
+    totals = List.filled_by(4, column => rows.sum(row => row[column]))
+    expect kept_row(reply, good) == if at_once.plan.supply(good) is :kept { totals } else { none }
   }
 }
 
 test "moving shelf space around and putting it back leaves the game as it was" (
   seed: Int,
+  levels: List<(Good, Amount)>,
   earlier: List<Line>,
   shares: List<(Good, Figure)>,
 ) {
-  var game = Game.new(seed)
+  var game = game_keeping(seed, levels)
   for line in earlier {
     if not game.is_over() { _ = game.respond(line.text()) }
   }
