@@ -39,6 +39,9 @@ pub fn Plan.order(self, good: Good, leftovers: Stock) -> Size {
   // No order is larger than its shelf holds.
   claim result <= @inches(good) * good.per_inch
 
+  // A fixed order arrives whatever is left.
+  claim if @supply(good) is :fixed { result == @figure(good) }
+
   match @supply(good) {
     :fixed => @figure(good)
     :kept => max(@figure(good) - leftovers.bin(good).on_shelf(), 0)

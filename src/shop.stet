@@ -221,6 +221,20 @@ fn unload_van(edit stock: Stock, plan: Plan, week: Week) {
       and stock.bin(good).sold == (old stock).bin(good).sold
   }
 
+  // A kept good is left with at least its level. If any of it came, it has exactly its level and
+  // none was pushed out. It loses only the leftovers that no longer fit.
+  claim every good: Good {
+    if plan.supply(good) is :kept {
+      before = (old stock).bin(good)
+      after = stock.bin(good)
+      after.on_shelf() >= plan.figure(good)
+        and after.thrown_out == before.thrown_out + max(before.on_shelf() - plan.capacity(good), 0)
+        and if after.delivered != before.delivered {
+          after.on_shelf() == plan.figure(good) and after.thrown_out == before.thrown_out
+        }
+    }
+  }
+
   for good in Good.all {
     stock.deliver(good, plan.order(good, stock), week, plan.capacity(good))
   }
