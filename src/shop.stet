@@ -136,7 +136,7 @@ spec fn differ_only_at(household: Size, goodwill: [Goodwill], earlier: [Goodwill
 }
 
 spec fn differ_only_by_sales(stock: Stock, earlier: Stock) -> Bool {
-  every good: Good {
+  stock.has_counted_sellouts_since(earlier) and every good: Good {
     stock.bin(good).sold >= earlier.bin(good).sold
       and stock.bin(good).delivered == earlier.bin(good).delivered
       and stock.bin(good).thrown_out == earlier.bin(good).thrown_out
@@ -204,7 +204,13 @@ fn Shop.serve_all(edit self, errands: [Errand], week: Week) {
       comes_here(errands[later], @goodwill) == comes_here(errands[later], old @goodwill)
     }
 
+    spec before = @stock
     @serve(errand, week)
+
+    // Without this step, finding the proof for the shelves that this household found is slow.
+    prove every found in @shelves_found {
+      if differ_only_by_sales(found, before) { differ_only_by_sales(found, old @stock) }
+    }
   }
 }
 
@@ -219,6 +225,7 @@ fn unload_van(edit stock: Stock, plan: Plan, week: Week) {
     stock.bin(good).delivered == (old stock).bin(good).delivered + plan.order(good, old stock)
       and stock.bin(good).on_shelf() == on_shelf_at_opening(good, old stock, plan)
       and stock.bin(good).sold == (old stock).bin(good).sold
+      and stock.bin(good).sellouts == (old stock).bin(good).sellouts
   }
 
   // A kept good is left with at least its level. If any of it came, it has exactly its level and
@@ -251,6 +258,13 @@ pub fn Shop.run_week(edit self, plan: Plan) {
   // All that was ordered is delivered.
   claim every good: Good {
     @stock.bin(good).delivered == (old @stock).bin(good).delivered + plan.order(good, old @stock)
+  }
+
+  // The week counts as sold out, once, exactly when customers bought some and left none of it.
+  claim every good: Good {
+    sold = @stock.bin(good).sold - (old @stock).bin(good).sold
+    @stock.bin(good).sellouts - (old @stock).bin(good).sellouts
+      == if 0 < sold and sold == on_shelf_at_opening(good, old @stock, plan) { 1 } else { 0 }
   }
 
   // Those who come shop once for each meal that they had in mind, and nothing else is recorded.

@@ -64,7 +64,10 @@ fn ring_up(picks: [Pick], edit stock: Stock) {
       and stock.bin(good).thrown_out == (old stock).bin(good).thrown_out
   }
 
+  claim stock.has_counted_sellouts_since(old stock)
+
   for at, pick in picks {
+    invariant stock.has_counted_sellouts_since(old stock)
     invariant every good: Good {
       stock.bin(good).sold
           == (old stock).bin(good).sold + picks[..at].count(done => done.bought == good)
@@ -107,6 +110,8 @@ pub fn shop_for(needs: [Need], edit stock: Stock) -> Outcome {
       and stock.bin(good).delivered == (old stock).bin(good).delivered
       and stock.bin(good).thrown_out == (old stock).bin(good).thrown_out
   }
+
+  claim stock.has_counted_sellouts_since(old stock)
 
   outcome = decide(needs, stock)
   if outcome is :cooked(picks) {

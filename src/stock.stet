@@ -61,6 +61,14 @@ pub fn Stock.has(self, good: Good) -> Bool {
   @bin(good).on_shelf() > 0
 }
 
+// Each good that was in stock then, and isn't now, has sold out once more. No other good has.
+pub spec fn Stock.has_counted_sellouts_since(self, earlier: Stock) -> Bool {
+  every good: Good {
+    @bin(good).sellouts
+      == earlier.bin(good).sellouts + (if earlier.has(good) and not @has(good) { 1 } else { 0 })
+  }
+}
+
 pub fn Stock.deliver(edit self, good: Good, count: Size, week: Int, capacity: Size) {
   @bins[Int(good)].deliver(count, sell_by: week + good.keeps_weeks - 1, capacity)
 }
@@ -74,6 +82,8 @@ pub fn Stock.sell(edit self, good: Good) {
       and @bin(other).thrown_out == (old self).bin(other).thrown_out
   }
 
+  claim @has_counted_sellouts_since(old self)
+
   @bins[Int(good)].sell_oldest()
 }
 
@@ -83,6 +93,7 @@ pub fn Stock.throw_out_spoiled(edit self, week: Int) {
     @bin(good).on_shelf() <= (old self).bin(good).on_shelf()
       and @bin(good).delivered == (old self).bin(good).delivered
       and @bin(good).sold == (old self).bin(good).sold
+      and @bin(good).sellouts == (old self).bin(good).sellouts
   }
 
   for edit bin in @bins { bin.throw_out_spoiled(week) }
