@@ -165,6 +165,10 @@ fn Game.open(edit self, weeks: Size) -> Text {
   claim has_opened_for(weeks, old @plan, @shop, old @shop)
   claim @plan.has_made_cuts_final(old @plan)
 
+  // The shop is left just as so many single weeks would leave it.
+  claim (old @shop).weeks_later(@shop.weeks_done() - (old @shop).weeks_done(), @plan) is some(later)
+    and identical(@shop, later)
+
   // There's word of the show exactly when it was on in one of the weeks just opened.
   claim (street_talk called) == any week: Week {
     (old @shop).weeks_done() < week <= @shop.weeks_done() and @shop.neighborhood.craze.is_on(week)
@@ -176,7 +180,11 @@ fn Game.open(edit self, weeks: Size) -> Text {
   first_week = @shop.weeks_done() + 1
   earlier_visits = @shop.visits
   weeks_open = min(weeks, weeks_in_year - @shop.weeks_done())
-  for _ in 0..weeks_open { @shop.run_week(@plan) }
+  for done in 0..weeks_open {
+    invariant (old @shop).weeks_later(done, @plan) is some(later) and identical(@shop, later)
+
+    @shop.run_week(@plan)
+  }
 
   books = @shop.books_since(first_week)
   var reply = register.tape(books)

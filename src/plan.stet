@@ -148,6 +148,12 @@ pub spec fn Plan.has_made_cuts_final(self, earlier: Plan) -> Bool {
   }
 }
 
+// Opening again changes the plan no further, so single opens follow the plan that a long one does.
+pub proof fn cuts_are_made_final_once(twice: Plan, once: Plan, earlier: Plan) {
+  require once.has_made_cuts_final(earlier), twice.has_made_cuts_final(once)
+  claim identical(twice, once)
+}
+
 // After this, a figure that was cut to fit no longer comes back with its shelf.
 pub fn Plan.make_cuts_final(edit self) {
   claim @has_made_cuts_final(old self)

@@ -311,6 +311,27 @@ pub spec fn Shop.has_had_each_order_since(self, earlier: Shop, plan: Plan) -> Bo
     }
 }
 
+// For claims, which can't call a method that edits the shop.
+fn Shop.a_week_later(self, plan: Plan) -> Shop? {
+  if @is_year_over() { return none }
+  var shop = copy self
+  shop.run_week(plan)
+  shop
+}
+
+// The shop after that many single weeks with one plan, or none if the year ends sooner.
+pub spec fn Shop.weeks_later(self, weeks: Int, plan: Plan) -> Shop? {
+  if weeks <= 0 { return self }
+  (try @weeks_later(weeks - 1, plan)).a_week_later(plan)
+}
+
+// It makes no difference how a run of weeks is split.
+pub proof fn weeks_add_up(shop: Shop, plan: Plan, first: Size, more: Size) {
+  claim if shop.weeks_later(first, plan) is some(midway) {
+    identical(midway.weeks_later(more, plan), shop.weeks_later(first + more, plan))
+  }
+}
+
 // The shop after a whole year with one plan.
 pub fn Shop.after_a_year(seed: Int, plan: Plan) -> Shop {
   var shop = Shop.new(seed)
