@@ -19,9 +19,10 @@ shortened, as in `marg`.
 
 | Command | What it does |
 |-|-|
-| `shelf` | Shows each good's price, shelf life, space, stock and order |
+| `shelf` | Shows each good's price, shelf life, space, stock, next order and any level |
 | `shelf cabbage 4 tofu 3` | Gives goods so many inches, out of 96 |
 | `order tofu 6 pasta 0` | Orders so many a week, until you change it |
+| `keep pasta 12 rice 8` | Has the van top goods up to so many each week, until you `order` them again |
 | `open`, `open 4` | Opens the shop for a week, or several |
 | `register`, `register 4` | Shows what sold all year, or in the last few weeks |
 | `chat` | Spends an hour, and $8, hearing what four of last week's customers came in for |
@@ -29,8 +30,12 @@ shortened, as in `marg`.
 | `recipes` | Shows what goes into each meal |
 | `help`, `quit` | Lists the commands, or ends the game. Nothing is saved |
 
-Shrinking a shelf cuts its order to fit. Give the space back before you open, and the order comes
-back with it. Once you open, the cut is final.
+A fixed order arrives whatever is left on the shelf, and may push out sound stock. For a kept good,
+the van brings only what's missing from its level. After each `open`, a table shows how many of each
+kept good were delivered, sold and thrown out, and in how many weeks a customer bought the last one.
+
+Shrinking a shelf cuts its fixed order or its level to fit. Give the space back before you open, and
+the figure comes back with it. Once you open, the cut is final.
 
 ## What's proved
 
@@ -52,20 +57,28 @@ These hold for every seed and every way of playing. Each says where its proof st
   How goodwill rises and falls is only tested.
 - **The neighborhood.** No week changes it, and the meals in mind depend only on it and the week's
   number. That it's made from your seed, and what it likes, is only tested.
-- **The shelf.** No more than 96 inches are shared out, and no order is larger than its shelf holds.
-  After a delivery and at a week's end, no good has more on the shelf than fits. A new share or
-  order is applied to the goods that it names and no others, and an order is refused only if it
-  won't fit. How much fits on a share, and that shares which fit are accepted, is only tested.
-- **Orders that come back.** A good's order is its chosen order or what its shelf holds, whichever
-  is less. Only `order` and `open` change a chosen order, so moving shelf space around and putting
-  it all back leaves the game as it was. Opening changes no share or order, and makes each order the
-  chosen one. That `shelf` and the confirmations print those figures is only tested.
+- **The shelf.** No more than 96 inches are shared out, and no order or level is larger than its
+  shelf holds. After a delivery and at a week's end, no good has more on the shelf than fits. A new
+  share, order or level is applied to the goods that it names and no others, and an order or a level
+  is refused only if it won't fit. How much fits on a share, and that shares which fit are accepted,
+  is only tested.
+- **Figures that come back.** A good's fixed order or level is its chosen figure or what its shelf
+  holds, whichever is less. Only `order`, `keep` and `open` change a chosen figure, and only the
+  first two change whether a good is kept. So moving shelf space around and putting it all back
+  leaves the game as it was. Opening changes no share, fixed order or level, and makes each figure
+  the chosen one. That `shelf` and the confirmations print those figures, and the order that the
+  next van brings, is only tested.
+- **Kept goods.** Once the van has been, a kept good has at least its level on the shelf. If any of
+  it came, it has exactly its level, and none was pushed out. Otherwise it loses only what no longer
+  fits. A week counts as sold out, once, exactly when there was some after the van and customers
+  bought it all. The table that `open` prints, and which weeks it adds up, are only tested.
 - **The cooking show.** An `open` has word of it exactly when it was on in one of the weeks opened,
   and has it as still on exactly when it was on in the last. Which weeks it's on, and printing the
   right line in the right place, are only tested.
 - **Commands.** One that's refused changes nothing. Only `open` changes the shop, so a chat can't
   affect what anyone buys. It runs the weeks that you ask for, up to the year's end, and delivers
-  your orders to your shares of the shelf. Reading a typed line as a command is only tested.
+  your orders to your shares of the shelf, working out a kept good's afresh each week. A long `open`
+  leaves the shop exactly as single ones would. Reading a typed line as a command is only tested.
 - **Chat.** Each story holds all that the shop recorded of one household's visit last week, and
   nothing else. When you may chat, what it costs, choosing the households, and putting their names
   and stories in words are only tested.
@@ -78,8 +91,10 @@ These hold for every seed and every way of playing. Each says where its proof st
 
 - A slow model of the shop runs its own weeks, and has to agree on every outcome, every count and
   each household's goodwill. That covers spoiling, the choice among substitutes, and forgiveness.
-- A slow model of the shelf and the orders has to agree with what `shelf` shows after each command,
-  and with what the van delivers.
+- A slow model of the shelf, the orders and the levels has to agree with what `shelf` shows after
+  each command, and with what the van delivers.
+- The table of kept goods after a long `open` has to add up the tables of single ones. Exact
+  examples keep each figure under its own heading.
 - Every sentence that a customer says is checked against the shop's record, and chats reach early
   and late customers alike.
 - The figures in the register, the notes and the report are worked out again from the shop's record.
