@@ -67,7 +67,6 @@ fn ring_up(picks: [Pick], edit stock: Stock) {
   claim stock.has_counted_sellouts_since(old stock)
 
   for at, pick in picks {
-    invariant stock.has_counted_sellouts_since(old stock)
     invariant every good: Good {
       stock.bin(good).sold
           == (old stock).bin(good).sold + picks[..at].count(done => done.bought == good)
