@@ -1,7 +1,10 @@
 # Notes
 
 ## Open questions
-None.
+- What should the report say of the cooking show if I quit before it has begun? The ticket asks for
+  "the same four findings", but the show starts between weeks 16 and 40, and until then "The cooking
+  show's dish was tacos." tells of something that never happened, against rule 5. For now, that line
+  is left out until the shop has opened for a week of the show.
 
 ## Rules that must always hold
 1. Every item delivered is on a shelf, sold or thrown out, and the counts agree exactly.
@@ -11,7 +14,8 @@ None.
    an essential ingredient can't be had.
 4. I can't share out more shelf than I have, and no shelf holds more than fits on it.
 5. The register shows what sold, and may show waste, costs and profit. It never shows what people
-   wanted. What I hear in a chat, and read in the year's report, is what really happened.
+   wanted. What I hear in a chat, and read in the year's report, is what really happened. That
+   goes for the report that I get by quitting, too.
 6. The same seed gives me the same neighborhood, with the same meals in mind, however I play.
 7. If I move shelf space around and put it all back before I open, with no `order` or `keep` in
    between, the game goes on exactly as if I hadn't touched it.
@@ -22,6 +26,10 @@ None.
 10. Once the van has been, a kept good has at least its level on the shelf. The van never takes it
     above its level, so its delivery never pushes out stock.
 11. `open 4` leaves the shop exactly as four single `open`s would.
+12. The report's sales and profit agree with what `register` shows just before I quit, apart from
+    the wages.
+13. If I've changed nothing and never chatted, the report's two profits are equal, whenever I quit.
+14. A game that's played to the end of week 52 prints just what it did before quitting gave a report.
 
 ## Other rules
 - A new share of the shelf takes effect when the next week starts. Stock that no longer fits is
@@ -61,8 +69,16 @@ None.
 - A customer who has gone off the shop says so only after staying away for more than half of the
   last eight weeks. A loyal one says so only after missing at most one week in eight.
 - Profit is takings, less the cost of what was sold or thrown out, less $90 a week in rent. Wages
-  for chats come off only in the year's report. You can't go bankrupt.
+  for chats come off only in the report. You can't go bankrupt.
 - "Came in for" counts every first choice of every meal that was shopped for here, even an
   abandoned one. Meals that went to the supermarket are only counted as a total.
-- Quitting, or the end of the input, ends the game with no report.
+- Once the shop has opened for a week, `quit` prints its line, a blank line and the year's report for
+  the weeks opened. Quitting sooner, or the end of the input, ends the game with no report.
+- That report's heading ends ", after 40 weeks" or ", after 1 week", and it has "Your profit so far".
+  Rent and "Had you changed nothing" are for the weeks opened, and every chat's wages come off. A
+  share, an order or a level that was typed since the shop last opened makes no difference to it.
+- The good that the register hid is the one with the most wants for each sale, among those wanted
+  more than they sold. One sale is first added for each week opened.
+- The report leaves out a finding that has nothing to tell. It names the cooking show's dish only if
+  the show was on in one of the weeks opened.
 - A typed line may be of any length.
