@@ -74,5 +74,5 @@ test "listening earns far more than following the register, or doing nothing" {
   (listener, wages) = play_by_listening(seed)
   earned = profit(listener) - wages
   expect earned > profit(play_by_the_register(seed)) + 4000
-  expect earned > profit(Shop.after_a_year(seed, aunt.plan_for(seed))) + 4000
+  expect earned > profit(Shop.after_weeks(seed, aunt.plan_for(seed), 52)) + 4000
 }

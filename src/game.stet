@@ -194,14 +194,14 @@ fn Game.open(edit self, weeks: Size) -> Text {
     reply.add("\n{street_talk(news)}")
   }
 
-  if @shop.is_year_over() { reply.add("\n\n{@year_end_report()}") }
+  if @shop.is_year_over() { reply.add("\n\n{@report_so_far()}") }
   reply
 }
 
-fn Game.year_end_report(self) -> Text {
+fn Game.report_so_far(self) -> Text {
   seed = @shop.neighborhood.seed
-  unchanged = Shop.after_a_year(seed, aunt.plan_for(seed))
-  report.year_end(@shop, @notebook.wages(), unchanged.books_since(1).profit())
+  unchanged = Shop.after_weeks(seed, aunt.plan_for(seed), @shop.weeks_done())
+  report.so_far(@shop, @notebook.wages(), unchanged.books_since(1).profit())
 }
 
 fn Game.show_register(self, weeks: Size) -> Text {

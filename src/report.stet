@@ -1,8 +1,9 @@
-// The year's report, which sets what sold beside what people came in for.
-import ./calendar { weeks_in_year }
+// The year's report, which sets what sold beside what people came in for. It covers the weeks
+// opened, which may be less than a year.
 import ./demand { Demand }
 import ./goods { Good, Usd }
 import ./meals { Meal }
+import ./neighborhood { Craze }
 import ./prose { columns, dollars, listed, paragraph }
 import ./shop { Attempt, Shop }
 
@@ -37,10 +38,9 @@ fn most_flattered(demands: [(Good, Demand)]) -> Text? {
 
 // The good whose sales most understated its demand. This goes by proportion, or it would always be
 // a best seller. One sale a week is added, so that a good that hardly anyone wanted doesn't win.
-fn most_hidden(demands: [(Good, Demand)]) -> Text? {
+fn most_hidden(demands: [(Good, Demand)], weeks: Size) -> Text? {
   hidden = demands.filter(((_, want)) => want.sold() < want.wanted())
-  (good, want) =
-    try hidden.max_by(((_, want)) => F64(want.wanted()) / F64(want.sold() + weeks_in_year))
+  (good, want) = try hidden.max_by(((_, want)) => F64(want.wanted()) / F64(want.sold() + weeks))
   sold = want.sold().with_commas()
   "The register hid {good.name}: people came in for {want.wanted().with_commas()}, but you sold {sold}."
 }
@@ -54,6 +54,12 @@ fn most_abandoned(attempts: [Attempt]) -> Text? {
   (meal, times) = try counts.max_by(count => count.1)
   if times == 0 { return none }
   "The meal most often abandoned was {meal.title} ({times.with_noun("time", "times")})."
+}
+
+// The report tells only what happened, so it says nothing of a show that's still to come.
+fn show_dish(craze: Craze, weeks: Size) -> Text? {
+  if craze.news(1, weeks) is none { return none }
+  "The cooking show's dish was {craze.meal.title}."
 }
 
 data MealCounts { as_planned: Int, made_do: Int, abandoned: Int, at_supermarket: Int }
@@ -97,21 +103,27 @@ fn stock_take(shop: Shop) -> Text {
   "Of {bins.sum(bin => bin.delivered).with_commas()} items delivered, {listed(counts)}."
 }
 
-// `unchanged_profit` is what the same year would have made with Aunt Vera's plan.
-pub fn year_end(shop: Shop, wages: Usd, unchanged_profit: Usd) -> Text {
-  require shop.is_year_over()
+// `unchanged_profit` is what the same weeks would have made with Aunt Vera's plan.
+pub fn so_far(shop: Shop, wages: Usd, unchanged_profit: Usd) -> Text {
+  require shop.weeks_done() > 0
+
+  weeks = shop.weeks_done()
+  (heading_end, period) = if shop.is_year_over() {
+    ("", "for the year")
+  } else {
+    (", after {weeks.with_noun("week")}", "so far")
+  }
 
   demands = demand.ranked(shop.attempts)
-  craze = "The cooking show's dish was {shop.neighborhood.craze.meal.title}."
   findings: List<Text?> = [
     most_flattered(demands),
-    most_hidden(demands),
+    most_hidden(demands, weeks),
     most_abandoned(shop.attempts),
-    craze,
+    show_dish(shop.neighborhood.craze, weeks),
   ]
   meals = count_meals(shop)
   """
-    THE YEAR'S REPORT
+    THE YEAR'S REPORT{heading_end}
     {wants_and_sales(shop, demands)}
 
     {findings.filter_map(finding => finding).join("\n")}
@@ -119,7 +131,7 @@ pub fn year_end(shop: Shop, wages: Usd, unchanged_profit: Usd) -> Text {
     {paragraph(meals.summary())}
     {paragraph(stock_take(shop))}
 
-    Your profit for the year: {dollars(shop.books_since(1).profit() - wages)}, after {dollars(wages)} in wages.
+    Your profit {period}: {dollars(shop.books_since(1).profit() - wages)}, after {dollars(wages)} in wages.
     Had you changed nothing: {dollars(unchanged_profit)}.
     {verdict(100 * meals.as_planned / meals.total())}
     """

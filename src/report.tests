@@ -18,8 +18,9 @@ fn baskets(shop: Shop) -> List<List<Pick>> {
 
 test "the printed figures agree with the stock, the recipes and each other" {
   seed = each(1, 2, 3)
-  shop = Shop.after_a_year(seed, each(aunt.plan_for(seed), Plan.empty()))
-  report = year_end(shop, wages: 0, unchanged_profit: 0)
+  weeks = each(1, 20, 52)
+  shop = Shop.after_weeks(seed, each(aunt.plan_for(seed), Plan.empty()), weeks)
+  report = so_far(shop, wages: 0, unchanged_profit: 0)
   needs = shop.attempts.flat_map(attempt => attempt.meal.recipe())
   picks = baskets(shop).flat_map(basket => basket)
   for good in Good.all {
@@ -42,7 +43,7 @@ test "the printed figures agree with the stock, the recipes and each other" {
     numbers_after(report, "\n\nOf ") else panic("five figures")
   expect meals
     == List
-      .filled_by(52, at => shop.neighborhood.errands(at + 1).sum(errand => errand.meals.size))
+      .filled_by(weeks, at => shop.neighborhood.errands(at + 1).sum(errand => errand.meals.size))
       .sum()
   expect meals == as_planned + made_do + abandoned + away
   expect made_do == baskets(shop).count(basket => basket.any(pick => pick.bought != pick.wanted))
@@ -84,7 +85,7 @@ test "the verdict goes by the share of all the neighborhood's meals that went as
   var plan = Plan.empty()
   plan.share_shelf(Good.all.map(good => (good, if good.per_inch == 2 { 6 } else { 4 })))
   plan.set_orders(Good.all.map(good => (good, plan.capacity(good))))
-  report = year_end(Shop.after_a_year(each(1, 2, 3), plan), wages: 0, unchanged_profit: 0)
+  report = so_far(Shop.after_weeks(each(1, 2, 3), plan, 52), wages: 0, unchanged_profit: 0)
   [meals, as_planned, ..] = numbers_after(report, "\n\nOf ") else panic("five figures")
   expect report.ends_with(verdict(100 * as_planned / meals))
   expect not report.ends_with(verdict(0))
@@ -105,8 +106,48 @@ test "the findings name the widest gaps, and only real ones" {
   ]
   expect most_flattered(demands)
     == "The register flattered margarine: you sold 32, but people came in for 2."
-  expect most_hidden(demands) == "The register hid butter: people came in for 135, but you sold 5."
+  expect most_hidden(demands, weeks: 52)
+    == "The register hid butter: people came in for 135, but you sold 5."
   expect most_flattered([(:rice, Demand { got: 9 })]) is none
-  expect most_hidden([(:rice, Demand { got: 9 })]) is none
+  expect most_hidden([(:rice, Demand { got: 9 })], weeks: 52) is none
   expect most_abandoned([]) is none
+}
+
+test "in choosing the hidden good, one sale is added for each week opened" {
+  demands: List<(Good, Demand)> = [
+    (:butter, Demand { got: 11, swapped: 29 }),
+    (:feta, Demand { swapped: 20 }),
+  ]
+
+  // They tie after 11 weeks, when 40 / (11 + 11) is 20 / (0 + 11).
+  expect most_hidden(demands, weeks: 10)
+    == "The register hid feta: people came in for 20, but you sold 0."
+  expect most_hidden(demands, weeks: 12)
+    == "The register hid butter: people came in for 40, but you sold 11."
+}
+
+fn report_after(weeks: Size, seed: Int) -> Text {
+  so_far(Shop.after_weeks(seed, aunt.plan_for(seed), weeks), wages: 0, unchanged_profit: 0)
+}
+
+test "the heading and the profit say whether the year is over" {
+  (weeks, heading, profit) = each(
+    (1, "THE YEAR'S REPORT, after 1 week", "Your profit so far"),
+    (2, "THE YEAR'S REPORT, after 2 weeks", "Your profit so far"),
+    (51, "THE YEAR'S REPORT, after 51 weeks", "Your profit so far"),
+    (52, "THE YEAR'S REPORT", "Your profit for the year"),
+  )
+  report = report_after(weeks, seed: 2)
+  expect report.starts_with("{heading}\n") and report.contains("\n\n{profit}: ")
+}
+
+test "the show's dish is named from the show's first week on, and never before" {
+  expect Shop.new(2).neighborhood.craze == Craze { meal: :tacos, first_week: 30 }
+  weeks = each(1, 29, 30, 37, 38, 52)
+  report = report_after(weeks, seed: 2)
+  if weeks < 30 {
+    expect not report.contains("cooking show") and report.contains(" times).\n\nOf ")
+  } else {
+    expect report.contains(" times).\nThe cooking show's dish was tacos.\n\nOf ")
+  }
 }

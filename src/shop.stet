@@ -332,9 +332,11 @@ pub proof fn weeks_add_up(shop: Shop, plan: Plan, first: Size, more: Size) {
   }
 }
 
-// The shop after a whole year with one plan.
-pub fn Shop.after_a_year(seed: Int, plan: Plan) -> Shop {
+// The shop after its first so many weeks with one plan.
+pub fn Shop.after_weeks(seed: Int, plan: Plan, weeks: Size) -> Shop {
+  require weeks <= weeks_in_year
+
   var shop = Shop.new(seed)
-  while not shop.is_year_over() { shop.run_week(plan) }
+  for _ in 0..weeks { shop.run_week(plan) }
   shop
 }
