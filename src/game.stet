@@ -153,10 +153,7 @@ fn Game.obey(edit self, command: Command) -> Text {
     :notes(weeks) => @show_notes(weeks else weeks_in_year)
     :recipes => notes_view.cookbook()
     :help => help
-    :quit => {
-      @has_quit = true
-      "You hang up your apron."
-    }
+    :quit => @quit()
   }
 }
 
@@ -195,6 +192,13 @@ fn Game.open(edit self, weeks: Size) -> Text {
   }
 
   if @shop.is_year_over() { reply.add("\n\n{@report_so_far()}") }
+  reply
+}
+
+fn Game.quit(edit self) -> Text {
+  @has_quit = true
+  var reply = "You hang up your apron."
+  if @shop.weeks_done() > 0 { reply.add("\n\n{@report_so_far()}") }
   reply
 }
 

@@ -983,3 +983,78 @@ test "a year of kept goods is set beside Aunt Vera's fixed orders" {
     """
   expect replay(transcript, seed: 2) == transcript
 }
+
+test "quitting gives the report for the weeks opened" {
+  transcript = """
+    > open 40
+    THE REGISTER, weeks 1 to 40
+      onions     799  $1,038.70        tomatoes   240    $696.00
+      ketchup    377    $716.30        bread      233    $605.80
+      beans      336    $436.80        chicken    207  $1,138.50
+      pasta      330    $495.00        butter     154    $554.40
+      cheddar    313  $1,126.80        potatoes   149    $327.80
+      beef       310  $2,015.00        eggs        83    $265.60
+      rice       269    $591.80        margarine   55     $88.00
+      cabbage    255    $382.50
+    Thrown out: 158 onions, 113 chicken, 100 pasta, 96 cabbage, 69 eggs, 50 rice,
+    50 potatoes, 47 bread, 43 margarine, 41 ketchup, 33 cheddar, 24 beans, 10 beef
+    and 6 butter.
+    Takings $10,479.00, less goods $5,000.50, waste $985.90 and rent $3,600.00.
+    Profit: $892.60
+
+    About 15 of the 30 households came in each week.
+    For a while, everyone was talking about a dish from a cooking show.
+    > quit
+    You hang up your apron.
+
+    THE YEAR'S REPORT, after 40 weeks
+               Came in        Got    Bought a     Went   Gave up   Sold as a
+    Good           for  Sold   it  substitute  without  the meal  substitute
+    onions       1,133   799  799           0        0       334           0
+    tomatoes       872   240  240         357        5       270           0
+    beef           640   310  310         122       18       190           0
+    spinach        408     0    0         165       67       176           0
+    tortillas      357     0    0         229       15       113           0
+    pasta          328   330  294           0        0        34          36
+    cheddar        327   313  214           0        0       113          99
+    beans          300   336  248           0        5        47          88
+    feta           275     0    0          99       24       152           0
+    butter         250   154  154          55        0        41           0
+    rice           235   269  129           4        0       102         140
+    chicken        204   207  167           6        0        31          40
+    bread          183   233  140           0        1        42          93
+    potatoes       159   149  145           0        0        14           4
+    cabbage        101   255   90           0        2         9         165
+    tofu           100     0    0           0        0       100           0
+    eggs            90    83   83           0        0         7           0
+    noodles         42     0    0          40        0         2           0
+    ketchup         23   377   20           0        0         3         357
+    margarine        0    55    0           0        0         0          55
+
+    The register flattered ketchup: you sold 377, but people came in for 23.
+    The register hid spinach: people came in for 408, but you sold 0.
+    The meal most often abandoned was a Greek salad (145 times).
+    The cooking show's dish was tacos.
+
+    Of 3,010 meals in the neighborhood, you supplied 283 just as planned, 813 were
+    made with what you had, 454 were abandoned and 1,460 went to the supermarket.
+    Of 5,040 items delivered, 4,110 were sold, 840 were thrown out and 90 are on
+    the shelf.
+
+    Your profit so far: $892.60, after $0.00 in wages.
+    Had you changed nothing: $892.60.
+    People are surprised to hear that the shop is still open.
+    """
+  expect replay(transcript, seed: 2) == transcript
+}
+
+test "quitting before the first week gives no report" {
+  transcript = """
+    > keep pasta 12
+    pasta: 7 inches, room for 21, kept at 12. The next van brings 12.
+    Free shelf: 0 of 96 inches.
+    > quit
+    You hang up your apron.
+    """
+  expect replay(transcript, seed: 2) == transcript
+}
