@@ -1058,3 +1058,300 @@ test "quitting before the first week gives no report" {
     """
   expect replay(transcript, seed: 2) == transcript
 }
+
+test "a quitter's profit is set beside Aunt Vera's for as many weeks" {
+  transcript = """
+    > shelf cabbage 3 ketchup 2 margarine 1 beans 4 spinach 6 tomatoes 12 tortillas 4 feta 3 butter 3 beef 6
+    cabbage: 3 inches, room for 6, 6 a week on order.
+    ketchup: 2 inches, room for 6, 5 a week on order.
+    margarine: 1 inch, room for 4, 1 a week on order.
+    beans: 4 inches, room for 16, 5 a week on order.
+    spinach: 6 inches, room for 12, none on order yet.
+    tomatoes: 12 inches, room for 24, 6 a week on order.
+    tortillas: 4 inches, room for 12, none on order yet.
+    feta: 3 inches, room for 12, none on order yet.
+    butter: 3 inches, room for 12, 4 a week on order.
+    beef: 6 inches, room for 12, 5 a week on order.
+    Free shelf: 0 of 96 inches.
+    > keep spinach 10 tomatoes 22 tortillas 12 feta 10 butter 10 beef 12 onions 32
+    spinach: 6 inches, room for 12, kept at 10. The next van brings 10.
+    tomatoes: 12 inches, room for 24, kept at 22. The next van brings 22.
+    tortillas: 4 inches, room for 12, kept at 12. The next van brings 12.
+    feta: 3 inches, room for 12, kept at 10. The next van brings 10.
+    butter: 3 inches, room for 12, kept at 10. The next van brings 10.
+    beef: 6 inches, room for 12, kept at 12. The next van brings 12.
+    onions: 8 inches, room for 32, kept at 32. The next van brings 32.
+    Free shelf: 0 of 96 inches.
+    > open 26
+    THE REGISTER, weeks 1 to 26
+      onions     371    $482.30        cabbage    124    $186.00
+      tomatoes   292    $846.80        beans      113    $146.90
+      spinach    260    $702.00        ketchup     93    $176.70
+      feta       251  $1,054.20        eggs        71    $227.20
+      cheddar    234    $842.40        potatoes    62    $136.40
+      tortillas  194    $504.40        butter      59    $212.40
+      beef       161  $1,046.50        rice        56    $123.20
+      bread      145    $377.00        pasta       52     $78.00
+      chicken    128    $704.00
+    Thrown out: 280 tomatoes, 151 beef, 146 rice, 37 ketchup, 32 cabbage, 25 eggs,
+    22 margarine, 15 butter, 11 bread, 10 potatoes, 7 beans, 3 tortillas and 2
+    chicken.
+    Takings $7,846.40, less goods $3,622.00, waste $1,171.70 and rent $2,340.00.
+    Profit: $712.70
+
+    Kept       Level  Delivered  Sold  Thrown out  Weeks sold out
+    tortillas     12        206   194           3               6
+    butter        10         79    59          15               0
+    feta          10        251   251           0              22
+    beef          12        312   161         151               0
+    tomatoes      22        572   292         280               0
+    onions        32        382   371           0               0
+    spinach       10        260   260           0              26
+
+    About 18 of the 30 households came in each week.
+    For a while, everyone was talking about a dish from a cooking show.
+    > quit
+    You hang up your apron.
+
+    THE YEAR'S REPORT, after 26 weeks
+               Came in        Got    Bought a     Went   Gave up   Sold as a
+    Good           for  Sold   it  substitute  without  the meal  substitute
+    onions         672   371  371           0        0       301           0
+    spinach        561   260  260          92       43       166           0
+    cheddar        401   234  220          29       24       128          14
+    chicken        393   128  127          49       45       172           1
+    tomatoes       385   292  292           0        0        93           0
+    beef           323   161  161           0        0       162           0
+    feta           313   251  222          14        8        69          29
+    tortillas      272   194  191           0        0        81           3
+    bread          226   145  145           3        1        77           0
+    rice           186    56   47           0        0       139           9
+    ketchup        161    93   93           0        5        63           0
+    noodles        105     0    0          36        0        69           0
+    beans          101   113   64           0        9        28          49
+    tofu            95     0    0           4        0        91           0
+    eggs            78    71   68           0        0        10           3
+    butter          73    59   59           0        0        14           0
+    potatoes        70    62   62           0        0         8           0
+    cabbage         44   124   32           0        6         6          92
+    pasta           27    52   25           0        0         2          27
+    margarine        0     0    0           0        0         0           0
+
+    The register flattered cabbage: you sold 124, but people came in for 44.
+    The register hid noodles: people came in for 105, but you sold 0.
+    The meal most often abandoned was mapo tofu (91 times).
+    The cooking show's dish was noodle soup.
+
+    Of 1,926 meals in the neighborhood, you supplied 456 just as planned, 256 were
+    made with what you had, 439 were abandoned and 775 went to the supermarket.
+    Of 3,466 items delivered, 2,666 were sold, 741 were thrown out and 59 are on
+    the shelf.
+
+    Your profit so far: $712.70, after $0.00 in wages.
+    Had you changed nothing: -$233.80.
+    It's a handy shop, people say, if you don't mind what you get.
+    """
+  expect replay(transcript, seed: 10) == transcript
+}
+
+test "a quitter pays for every chat, even those since the shop last opened" {
+  transcript = """
+    > open 12
+    THE REGISTER, weeks 1 to 12
+      cheddar    198  $712.80        ketchup     53  $100.70
+      bread      175  $455.00        pasta       49   $73.50
+      eggs       122  $390.40        butter      48  $172.80
+      beef        91  $591.50        chicken     35  $192.50
+      onions      82  $106.60        potatoes    23   $50.60
+      margarine   72  $115.20        rice        12   $26.40
+      tomatoes    72  $208.80        beans        5    $6.50
+      cabbage     56   $84.00
+    Thrown out: 17 bread, 13 chicken, 8 cheddar, 5 beef, 4 potatoes, 4 eggs, 4
+    margarine, 4 cabbage and 1 rice.
+    Takings $3,287.30, less goods $1,587.90, waste $105.20 and rent $1,080.00.
+    Profit: $514.20
+
+    About 16 of the 30 households came in each week.
+    > chat
+    You pay $8.00 to have the till minded, and step outside.
+    Mr. Eriksen: "I made omelets, but with margarine instead of butter,
+        cheddar instead of feta and no spinach. I made a stir-fry, but with pasta
+        instead of noodles, chicken instead of tofu and cabbage instead of
+        spinach. I made grilled cheese, but with margarine instead of butter."
+    Mrs. Fontaine: "I made shakshuka, but with cheddar instead of feta. I made
+        tacos, but with bread instead of tortillas."
+    Mr. Gallagher: "I made tacos, but with bread instead of tortillas. I made
+        omelets, but with margarine instead of butter, cheddar instead of feta and
+        no spinach."
+    Ms. Haddad: "I made a stir-fry, but with pasta instead of noodles, chicken
+        instead of tofu and cabbage instead of spinach. I gave up on omelets: you
+        had no butter."
+    > open 14
+    THE REGISTER, weeks 13 to 26
+      cheddar    242  $871.20        cabbage     63   $94.50
+      bread      191  $496.60        butter      56  $201.60
+      beef       109  $708.50        pasta       47   $70.50
+      onions      89  $115.70        chicken     39  $214.50
+      eggs        86  $275.20        potatoes    23   $50.60
+      margarine   76  $121.60        beans       20   $26.00
+      ketchup     71  $134.90        rice        10   $22.00
+      tomatoes    70  $203.00
+    Thrown out: 64 eggs, 37 margarine, 33 bread, 21 cabbage, 20 potatoes, 18
+    pasta, 18 rice, 17 chicken, 14 cheddar, 14 tomatoes, 13 onions and 3 beef.
+    Takings $3,606.40, less goods $1,751.10, waste $336.80 and rent $1,260.00.
+    Profit: $258.50
+
+    About 14 of the 30 households came in each week.
+    For a while, everyone was talking about a dish from a cooking show.
+    > chat
+    You pay $8.00 to have the till minded, and step outside.
+    Mr. Bianchi: "I made tacos, but with bread instead of tortillas and no
+        tomatoes. I made grilled cheese, but with margarine instead of butter."
+    Dr. Chaudhry: "I made grilled cheese, but with margarine instead of
+        butter. I made tacos, but with bread instead of tortillas. I gave up on a
+        Greek salad: you had no tomatoes."
+    Mr. Jankowski: "I made spaghetti, but with ketchup instead of tomatoes. I
+        made tacos, but with bread instead of tortillas, chicken instead of beef
+        and ketchup instead of tomatoes. I hardly shop anywhere else."
+    Mrs. Mbeki: "I made grilled cheese, but with margarine instead of butter.
+        I gave up on shakshuka: you had no tomatoes."
+    > chat
+    You pay $8.00 to have the till minded, and step outside.
+    Ms. Nguyen: "You had everything for spaghetti. I made omelets, but with
+        margarine instead of butter, cheddar instead of feta and no spinach. I
+        made shakshuka, but with cheddar instead of feta."
+    Mrs. Petrov: "You had everything for grilled cheese. I gave up on mapo
+        tofu: you had no tofu. I made tacos, but with bread instead of tortillas."
+    Dr. Santos: "You had everything for grilled cheese. I gave up on mapo
+        tofu: you had no tofu. I made tacos, but with bread instead of tortillas."
+    Ms. Vargas: "I gave up on a Greek salad: you had no tomatoes. I made
+        spaghetti, but with ketchup instead of tomatoes and beans instead of
+        beef."
+    > register
+    THE REGISTER, weeks 1 to 26
+      cheddar    440  $1,584.00        cabbage    119    $178.50
+      bread      366    $951.60        butter     104    $374.40
+      eggs       208    $665.60        pasta       96    $144.00
+      beef       200  $1,300.00        chicken     74    $407.00
+      onions     171    $222.30        potatoes    46    $101.20
+      margarine  148    $236.80        beans       25     $32.50
+      tomatoes   142    $411.80        rice        22     $48.40
+      ketchup    124    $235.60
+    Thrown out: 68 eggs, 50 bread, 41 margarine, 30 chicken, 25 cabbage, 24
+    potatoes, 22 cheddar, 19 rice, 18 pasta, 14 tomatoes, 13 onions and 8 beef.
+    Takings $6,893.70, less goods $3,339.00, waste $442.00 and rent $2,340.00.
+    Profit: $772.70
+    > quit
+    You hang up your apron.
+
+    THE YEAR'S REPORT, after 26 weeks
+               Came in        Got    Bought a     Went   Gave up   Sold as a
+    Good           for  Sold   it  substitute  without  the meal  substitute
+    cheddar        427   440  296           0        1       130         144
+    beef           408   200  200          30        2       176           0
+    bread          362   366  274           0        3        85          92
+    tomatoes       309   142  142          62       12        93           0
+    onions         304   171  171           0        0       133           0
+    butter         288   104  104         148        0        36           0
+    spinach        274     0    0          78      117        79           0
+    feta           266     0    0         144       57        65           0
+    eggs           229   208  189           0        0        40          19
+    tortillas      163     0    0          93        0        70           0
+    tofu           157     0    0          60        0        97           0
+    ketchup        107   124   62           0        3        42          62
+    rice            97    22   11           0        0        86          11
+    noodles         85     0    0          72        0        13           0
+    potatoes        53    46   46           0        0         7           0
+    chicken         52    74   23           0        0        29          51
+    cabbage         47   119   41           0        0         6          78
+    pasta           35    96   34           0        0         1          62
+    beans            9    25    5           0        1         3          20
+    margarine        0   148    0           0        0         0         148
+
+    The register flattered margarine: you sold 148, but people came in for 0.
+    The register hid spinach: people came in for 274, but you sold 0.
+    The meal most often abandoned was mapo tofu (86 times).
+    The cooking show's dish was burgers.
+
+    Of 1,946 meals in the neighborhood, you supplied 168 just as planned, 489 were
+    made with what you had, 303 were abandoned and 986 went to the supermarket.
+    Of 2,730 items delivered, 2,285 were sold, 332 were thrown out and 113 are on
+    the shelf.
+
+    Your profit so far: $748.70, after $24.00 in wages.
+    Had you changed nothing: $772.70.
+    People are surprised to hear that the shop is still open.
+    """
+  expect replay(transcript, seed: 7) == transcript
+}
+
+test "shares and levels typed since the shop last opened don't change the report" {
+  transcript = """
+    > open 30
+    THE REGISTER, weeks 1 to 30
+      onions     513    $666.90        beans      150    $195.00
+      cheddar    370  $1,332.00        rice       142    $312.40
+      cabbage    227    $340.50        margarine  136    $217.60
+      bread      226    $587.60        butter     120    $432.00
+      pasta      222    $333.00        beef       103    $669.50
+      chicken    187  $1,028.50        ketchup     93    $176.70
+      tomatoes   180    $522.00        potatoes    92    $202.40
+      eggs       151    $483.20
+    Thrown out: 104 bread, 65 cheddar, 63 onions, 53 chicken, 53 cabbage, 48 eggs,
+    35 rice, 23 margarine, 22 potatoes and 17 beef.
+    Takings $7,499.30, less goods $3,554.10, waste $664.00 and rent $2,700.00.
+    Profit: $581.20
+
+    About 15 of the 30 households came in each week.
+    For a while, everyone was talking about a dish from a cooking show.
+    > shelf ketchup 0 tofu 5
+    ketchup: no shelf, and none on order.
+    tofu: 5 inches, room for 15, none on order yet.
+    Free shelf: 5 of 96 inches.
+    To make room when the van comes, you'll throw out 27 ketchup.
+    > keep tofu 12
+    tofu: 5 inches, room for 15, kept at 12. The next van brings 12.
+    Free shelf: 5 of 96 inches.
+    > quit
+    You hang up your apron.
+
+    THE YEAR'S REPORT, after 30 weeks
+               Came in        Got    Bought a     Went   Gave up   Sold as a
+    Good           for  Sold   it  substitute  without  the meal  substitute
+    onions         755   513  513           0        0       242           0
+    tomatoes       440   180  180          83        0       177           0
+    spinach        426     0    0         163      125       138           0
+    butter         314   120  120         136        0        58           0
+    feta           292     0    0         174        0       118           0
+    cheddar        257   370  196           0        0        61         174
+    bread          249   226  207           0        0        42          19
+    noodles        233     0    0         208        0        25           0
+    beef           217   103  103          25        3        86           0
+    tofu           193     0    0         136        0        57           0
+    beans          174   150  129           0        1        44          21
+    tortillas      149     0    0         101        1        47           0
+    eggs           129   151  109           0        0        20          42
+    chicken        118   187   87           2        0        29         100
+    potatoes       106    92   92           0        0        14           0
+    pasta           96   222   57           0        0        39         165
+    cabbage         66   227   64           0        0         2         163
+    rice            63   142   17           0        0        46         125
+    ketchup         10    93   10           0        0         0          83
+    margarine        0   136    0           0        0         0         136
+
+    The register flattered cabbage: you sold 227, but people came in for 66.
+    The register hid spinach: people came in for 426, but you sold 0.
+    The meal most often abandoned was a Greek salad (98 times).
+    The cooking show's dish was spaghetti.
+
+    Of 2,243 meals in the neighborhood, you supplied 184 just as planned, 634 were
+    made with what you had, 323 were abandoned and 1,102 went to the supermarket.
+    Of 3,540 items delivered, 2,912 were sold, 483 were thrown out and 145 are on
+    the shelf.
+
+    Your profit so far: $581.20, after $0.00 in wages.
+    Had you changed nothing: $581.20.
+    People are surprised to hear that the shop is still open.
+    """
+  expect replay(transcript, seed: 9) == transcript
+}
