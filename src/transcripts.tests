@@ -1355,3 +1355,151 @@ test "shares and levels typed since the shop last opened don't change the report
     """
   expect replay(transcript, seed: 9) == transcript
 }
+
+test "quitting with one week left gives the report so far" {
+  transcript = """
+    > order chicken 4
+    chicken: 7 inches, room for 14, 4 a week on order.
+    Free shelf: 0 of 96 inches.
+    > open 51
+    THE REGISTER, weeks 1 to 51
+      onions     810  $1,053.00        rice       300    $660.00
+      beans      688    $894.40        cabbage    225    $337.50
+      cheddar    639  $2,300.40        chicken    203  $1,116.50
+      ketchup    621  $1,179.90        butter     167    $601.20
+      bread      533  $1,385.80        potatoes   153    $336.60
+      pasta      431    $646.50        eggs        88    $281.60
+      beef       407  $2,645.50        margarine   36     $57.60
+      tomatoes   306    $887.40
+    Thrown out: 349 onions, 221 pasta, 216 cabbage, 181 ketchup, 169 cheddar, 154
+    rice, 130 bread, 45 potatoes, 44 margarine, 37 butter, 24 beans, 13 eggs, 1
+    beef and 1 chicken.
+    Takings $14,383.90, less goods $6,904.90, waste $1,458.80 and rent $4,590.00.
+    Profit: $1,430.20
+
+    About 15 of the 30 households came in each week.
+    For a while, everyone was talking about a dish from a cooking show.
+    > quit
+    You hang up your apron.
+
+    THE YEAR'S REPORT, after 51 weeks
+               Came in        Got    Bought a     Went   Gave up   Sold as a
+    Good           for  Sold   it  substitute  without  the meal  substitute
+    onions       1,056   810  810           0        0       246           0
+    beef           992   407  407         326       41       218           0
+    tomatoes       827   306  306         391       10       120           0
+    cheddar        777   639  596           0        0       181          43
+    spinach        488     0    0         212      109       167           0
+    tortillas      450     0    0         357        3        90           0
+    pasta          372   431  332           0        0        40          99
+    beans          369   688  298           0        3        68         390
+    bread          345   533  271           0        1        73         262
+    butter         329   167  167          36        0       126           0
+    rice           322   300  205           0        0       117          95
+    chicken        320   203  135          89        0        96          68
+    ketchup        283   621  230           0        0        53         391
+    potatoes       206   153  153           0        0        53           0
+    tofu           181     0    0          80        0       101           0
+    noodles        155     0    0          99        0        56           0
+    feta           132     0    0          43        8        81           0
+    eggs           126    88   51           0        0        75          37
+    cabbage         19   225   13           0        0         6         212
+    margarine        0    36    0           0        0         0          36
+
+    The register flattered ketchup: you sold 621, but people came in for 283.
+    The register hid spinach: people came in for 488, but you sold 0.
+    The meal most often abandoned was mapo tofu (74 times).
+    The cooking show's dish was omelets.
+
+    Of 3,843 meals in the neighborhood, you supplied 404 just as planned, 1,053
+    were made with what you had, 502 were abandoned and 1,884 went to the
+    supermarket.
+    Of 7,293 items delivered, 5,607 were sold, 1,585 were thrown out and 101 are
+    on the shelf.
+
+    Your profit so far: $1,430.20, after $0.00 in wages.
+    Had you changed nothing: $2,577.80.
+    People are surprised to hear that the shop is still open.
+    """
+  expect replay(transcript, seed: 5) == transcript
+}
+
+test "opening that last week gives the whole year's report" {
+  transcript = """
+    > order chicken 4
+    chicken: 7 inches, room for 14, 4 a week on order.
+    Free shelf: 0 of 96 inches.
+    > open 51
+    THE REGISTER, weeks 1 to 51
+      onions     810  $1,053.00        rice       300    $660.00
+      beans      688    $894.40        cabbage    225    $337.50
+      cheddar    639  $2,300.40        chicken    203  $1,116.50
+      ketchup    621  $1,179.90        butter     167    $601.20
+      bread      533  $1,385.80        potatoes   153    $336.60
+      pasta      431    $646.50        eggs        88    $281.60
+      beef       407  $2,645.50        margarine   36     $57.60
+      tomatoes   306    $887.40
+    Thrown out: 349 onions, 221 pasta, 216 cabbage, 181 ketchup, 169 cheddar, 154
+    rice, 130 bread, 45 potatoes, 44 margarine, 37 butter, 24 beans, 13 eggs, 1
+    beef and 1 chicken.
+    Takings $14,383.90, less goods $6,904.90, waste $1,458.80 and rent $4,590.00.
+    Profit: $1,430.20
+
+    About 15 of the 30 households came in each week.
+    For a while, everyone was talking about a dish from a cooking show.
+    > open
+    THE REGISTER, week 52
+      onions    19  $24.70        cabbage    7  $10.50
+      beans     16  $20.80        rice       6  $13.20
+      bread     13  $33.80        tomatoes   6  $17.40
+      cheddar   13  $46.80        butter     4  $14.40
+      ketchup   13  $24.70        chicken    4  $22.00
+      pasta     11  $16.50        potatoes   2   $4.40
+      beef       8  $52.00        eggs       1   $3.20
+    Thrown out: 5 onions, 3 pasta, 3 cabbage, 2 rice and 2 margarine.
+    Takings $304.40, less goods $145.60, waste $10.30 and rent $90.00.
+    Profit: $58.50
+
+    19 of the 30 households came in.
+
+    THE YEAR'S REPORT
+               Came in        Got    Bought a     Went   Gave up   Sold as a
+    Good           for  Sold   it  substitute  without  the meal  substitute
+    onions       1,089   829  829           0        0       260           0
+    beef         1,019   415  415         334       42       228           0
+    tomatoes       852   312  312         403       11       126           0
+    cheddar        793   652  609           0        0       184          43
+    spinach        500     0    0         219      110       171           0
+    tortillas      464     0    0         368        3        93           0
+    pasta          383   442  340           0        0        43         102
+    beans          376   704  303           0        3        70         401
+    bread          350   546  274           0        1        75         272
+    rice           333   306  210           0        0       123          96
+    butter         333   171  171          36        0       126           0
+    chicken        329   207  137          92        0       100          70
+    ketchup        286   634  231           0        0        55         403
+    potatoes       209   155  155           0        0        54           0
+    tofu           188     0    0          83        0       105           0
+    noodles        160     0    0         102        0        58           0
+    feta           132     0    0          43        8        81           0
+    eggs           126    89   51           0        0        75          38
+    cabbage         20   232   13           0        0         7         219
+    margarine        0    36    0           0        0         0          36
+
+    The register flattered ketchup: you sold 634, but people came in for 286.
+    The register hid spinach: people came in for 500, but you sold 0.
+    The meal most often abandoned was mapo tofu (77 times).
+    The cooking show's dish was omelets.
+
+    Of 3,921 meals in the neighborhood, you supplied 411 just as planned, 1,078
+    were made with what you had, 519 were abandoned and 1,913 went to the
+    supermarket.
+    Of 7,436 items delivered, 5,730 were sold, 1,600 were thrown out and 106 are
+    on the shelf.
+
+    Your profit for the year: $1,488.70, after $0.00 in wages.
+    Had you changed nothing: $2,681.90.
+    People are surprised to hear that the shop is still open.
+    """
+  expect replay(transcript, seed: 5) == transcript
+}
