@@ -495,3 +495,101 @@ test "a slip with the eggs costs nothing over the year, unless the shop opens on
   profit = if opens_on_it { "$715.70" } else { "$1,099.90" }
   expect game.respond("open 52").contains("Your profit for the year: {profit},")
 }
+
+type EarlyWeek = Int where 1 <= it <= 51
+
+// The amount that follows those words, such as -$1,234.50, in cents.
+fn cents_after(reply: Str, words: Str) -> Int {
+  (_, some(rest)) = reply.cut_text(words) else panic("the reply has those words")
+  amount = rest.words().first() else panic("an amount follows them")
+  amount.replace("$", "").replace(",", "").replace(".", "").to_int() else panic("it's a number")
+}
+
+// The register leaves out a good that didn't sell.
+fn sold_on_tape(tape: Str, good: Good) -> Text {
+  sales = tape.lines().filter(line => line.starts_with("  ")).join(" ").words().list()
+  if sales.find(good.name) is some(at) { sales[at + 1] } else { "0" }
+}
+
+fn sold_in_report(report: Str, good: Good) -> Text {
+  row = report.lines().first_where(line => line.starts_with("{good.name} "))
+    else panic("each good has a row")
+  row.words().list()[2].replace(",", "")
+}
+
+fn Move.text(self) -> Text {
+  match self {
+    :share(few, inches) => "shelf {few.name} {inches}"
+    :order(few, count) => "order {few.name} {count}"
+    :keep(few, level) => "keep {few.name} {level}"
+    :open => "open"
+    :chat => "chat"
+  }
+}
+
+test "a quitter's report agrees with the register, apart from the wages" (
+  seed: Int,
+  weeks: Stretch,
+  moves: List<Move>,
+) {
+  var game = Game.new(seed), wages = 0
+  _ = game.respond("open {weeks}")
+  for move in moves.first_items(31) {
+    if game.respond(move.text()).starts_with("You pay $8.00") { wages += 800 }
+  }
+
+  tape = game.respond("register")
+  report = game.respond("quit")
+  expect game.is_over() and report.lines().all(line => line.size <= 80)
+  for good in Good.all {
+    expect sold_in_report(report, good) == sold_on_tape(tape, good)
+  }
+
+  expect cents_after(report, "Your profit so far: ") == cents_after(tape, "Profit: ") - wages
+  expect cents_after(report.cut_text("Your profit").1 else "", ", after ") == wages
+}
+
+test "whenever a player who changed nothing quits, the two profits are equal" {
+  var game = Game.new(each(2, 10))
+  for _ in 1..=51 {
+    _ = game.respond("open")
+    report = (copy game).respond("quit")
+    expect cents_after(report, "Your profit so far: ") == cents_after(report, "changed nothing: ")
+  }
+}
+
+test "whatever a quitter changed, had they not, they'd have an idle player's register" (
+  seed: Int,
+  levels: List<(Good, Amount)>,
+  weeks: EarlyWeek,
+) {
+  var idle = Game.new(seed), busy = game_keeping(seed, levels)
+  _ = busy.respond("open {weeks}")
+  _ = busy.respond("chat")
+  expect cents_after(busy.respond("quit"), "Had you changed nothing: ")
+    == cents_after(idle.respond("open {weeks}"), "Profit: ")
+}
+
+test "no share, order or level since the shop last opened changes the report" (
+  seed: Int,
+  weeks: Stretch,
+  moves: List<Move>,
+) {
+  var game = Game.new(seed)
+  _ = game.respond("open {weeks}")
+  report = (copy game).respond("quit")
+  for move in moves {
+    if move is not :open | :chat { _ = game.respond(move.text()) }
+  }
+
+  expect game.respond("quit") == report
+}
+
+test "a quitter reads of the cooking show only if the street has talked of it" (
+  seed: Int,
+  weeks: EarlyWeek,
+) {
+  var game = Game.new(seed)
+  has_heard = game.respond("open {weeks}").contains("cooking show")
+  expect game.respond("quit").contains("cooking show") == has_heard
+}

@@ -17,6 +17,11 @@ test "$(grep -c '^Kept  ' first)" = 52
 grep -q 'after \$816.00 in wages' first
 awk 'length > 80 { print "too wide: " $0; exit 1 }' first
 
+# The same game, given up after the last chats of week 51. The last five lines only look and open.
+{ head -n "$(($(wc -l < moves) - 5))" moves; echo quit; } | "$PROGRAM" --seed 2 > early
+grep -q "^THE YEAR'S REPORT, after 51 weeks$" early
+grep -q '^Your profit so far: .*, after \$816.00 in wages' early
+
 # Neither a very long line nor one that isn't text ends the game.
 {
   yes 'order eggs 1' | head -n 200000 | tr '\n' ' '
