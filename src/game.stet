@@ -196,6 +196,11 @@ fn Game.open(edit self, weeks: Size) -> Text {
 }
 
 fn Game.quit(edit self) -> Text {
+  claim identical(self, Game { ..old self, has_quit: true })
+
+  // There's a report exactly when the shop has opened for a week.
+  claim (report.so_far called) == (@shop.weeks_done() > 0)
+
   @has_quit = true
   var reply = "You hang up your apron."
   if @shop.weeks_done() > 0 { reply.add("\n\n{@report_so_far()}") }
@@ -203,9 +208,23 @@ fn Game.quit(edit self) -> Text {
 }
 
 fn Game.report_so_far(self) -> Text {
+  // The report is of the shop as it stands, beside just as many weeks of Aunt Vera's plan.
+  claim before report.so_far(shop, wages, unchanged_profit) {
+    own_seed = @shop.neighborhood.seed
+    identical(shop, @shop)
+      and wages == @notebook.wages()
+      and Shop.new(own_seed).weeks_later(@shop.weeks_done(), aunt.plan_for(own_seed)) is some(hers)
+      and unchanged_profit == hers.books_since(1).profit()
+  }
+
   seed = @shop.neighborhood.seed
   unchanged = Shop.after_weeks(seed, aunt.plan_for(seed), @shop.weeks_done())
   report.so_far(@shop, @notebook.wages(), unchanged.books_since(1).profit())
+}
+
+// A share, an order or a level changes only the plan, so it makes no difference to the report.
+pub proof fn report_ignores_the_plan(game: Game, plan: Plan) {
+  claim Game { ..game, plan }.report_so_far() == game.report_so_far()
 }
 
 fn Game.show_register(self, weeks: Size) -> Text {

@@ -1,5 +1,6 @@
 // The year's report, which sets what sold beside what people came in for. It covers the weeks
 // opened, which may be less than a year.
+import ./calendar { Week }
 import ./demand { Demand }
 import ./goods { Good, Usd }
 import ./meals { Meal }
@@ -58,6 +59,8 @@ fn most_abandoned(attempts: [Attempt]) -> Text? {
 
 // The report tells only what happened, so it says nothing of a show that's still to come.
 fn show_dish(craze: Craze, weeks: Size) -> Text? {
+  claim (result is not none) == any week: Week { week <= weeks and craze.is_on(week) }
+
   if craze.news(1, weeks) is none { return none }
   "The cooking show's dish was {craze.meal.title}."
 }

@@ -335,8 +335,15 @@ pub proof fn weeks_add_up(shop: Shop, plan: Plan, first: Size, more: Size) {
 // The shop after its first so many weeks with one plan.
 pub fn Shop.after_weeks(seed: Int, plan: Plan, weeks: Size) -> Shop {
   require weeks <= weeks_in_year
+  claim result.weeks_done() == weeks
+  claim Shop.new(seed).weeks_later(weeks, plan) is some(later) and identical(result, later)
 
   var shop = Shop.new(seed)
-  for _ in 0..weeks { shop.run_week(plan) }
+  for done in 0..weeks {
+    invariant Shop.new(seed).weeks_later(done, plan) is some(later) and identical(shop, later)
+
+    shop.run_week(plan)
+  }
+
   shop
 }
