@@ -29,7 +29,8 @@
 12. The report's sales and profit agree with what `register` shows just before I quit, apart from
     the wages.
 13. If I've changed nothing and never chatted, the report's two profits are equal, whenever I quit.
-14. A game that's played to the end of week 52 prints just what it did before quitting gave a report.
+14. A game that's played to the end of week 52 prints exactly what it would if `quit` gave no
+    report.
 
 ## Other rules
 - A new share of the shelf takes effect when the next week starts. Stock that no longer fits is

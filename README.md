@@ -6,8 +6,9 @@ sales figures mislead you about what the neighborhood really wants.
 You inherit eight feet of shelf, twenty goods and a standing order. Thirty households come in with
 meals in mind. They take margarine when there's no butter, and put back a whole stew when there are
 no onions. The register shows only what sold. Those who keep making do drift off to the
-supermarket, and tastes change with the seasons. After 52 weeks, a report sets what sold beside
-what people came in for, and your profit beside what you'd have made by changing nothing.
+supermarket, and tastes change with the seasons. After 52 weeks, or when you quit, a report sets
+what sold beside what people came in for, and your profit beside what you'd have made by changing
+nothing.
 
 ## Playing
 
@@ -28,7 +29,8 @@ shortened, as in `marg`.
 | `chat` | Spends an hour, and $8, hearing what four of last week's customers came in for |
 | `notes`, `notes 4` | Adds up what you've heard all year, or about the last few weeks |
 | `recipes` | Shows what goes into each meal |
-| `help`, `quit` | Lists the commands, or ends the game. Nothing is saved |
+| `help` | Lists the commands |
+| `quit` | Ends the game, with the report for any weeks that you've opened. Nothing is saved |
 
 A fixed order arrives whatever is left on the shelf, and may push out sound stock. For a kept good,
 the van brings only what's missing from its level. After each `open`, a table shows how many of each
@@ -36,6 +38,8 @@ kept good were delivered, sold and thrown out, and in how many weeks a customer 
 
 Shrinking a shelf cuts its fixed order or its level to fit. Give the space back before you open, and
 the figure comes back with it. Once you open, the cut is final.
+
+If you quit before the cooking show has begun, the report doesn't name its dish.
 
 ## What's proved
 
@@ -86,6 +90,12 @@ These hold for every seed and every way of playing. Each says where its proof st
   under what became of it, and each sale once, as a first choice or a substitute. Over the whole
   record, its sales equal the stock's. Which meals it's given, adding its counts up as "Came in
   for", and the printed tables are only tested.
+- **Quitting.** It changes nothing but that the game is over, and a report is drawn up exactly when
+  the shop has opened for a week. That's made from the shop as it stands, the wages so far, and the
+  profit of just as many weeks of Aunt Vera's plan, so a share, an order or a level that you've typed
+  since opening makes no difference. There's a finding about the show's dish exactly when the show
+  was on in one of the weeks that it's asked about. That those are the weeks opened, working out the
+  wages and profits, and all that's printed are only tested.
 
 ## What's only tested
 
@@ -99,7 +109,10 @@ These hold for every seed and every way of playing. Each says where its proof st
   and late customers alike.
 - The figures in the register, the notes and the report are worked out again from the shop's record.
   Exact examples keep each under its own heading, and cover the money and the report's findings.
-- "Had you changed nothing" is compared with a second game in which nothing is changed.
+- "Had you changed nothing" is compared with a second game in which nothing is changed. If you
+  change nothing and never chat, the two profits have to be equal, in whichever week you quit.
+- A quitter's report has to agree with `register` on sales and profit, apart from the wages, and
+  names the show's dish only if an `open` has spoken of the show.
 - Listening earns more than following the register.
 - Whatever is typed, the game goes on to its report or is quit.
 
