@@ -3,9 +3,9 @@
 A shopkeeping game for the terminal, where customers quietly substitute for missing goods, so the
 sales figures mislead you about what the neighborhood really wants.
 
-You inherit eight feet of shelf, twenty goods and a standing order. Thirty households come in with
-meals in mind. They take margarine when there's no butter, and put back a whole stew when there are
-no onions. The register shows only what sold. Those who keep making do drift off to the
+Aunt Vera leaves you eight feet of shelf, twenty goods and a standing order. Thirty households come
+in with meals in mind. They take margarine when there's no butter, and put back a whole stew when
+there are no onions. The register shows only what sold. Those who keep making do drift off to the
 supermarket, and tastes change with the seasons. After 52 weeks, or when you quit, a report sets
 what sold beside what people came in for, and your profit beside what you'd have made by changing
 nothing.
@@ -43,59 +43,59 @@ If you quit before the cooking show has begun, the report doesn't name its dish.
 
 ## What's proved
 
-These hold for every seed and every way of playing. Each says where its proof stops.
+These hold for every seed and every way of playing. They're about what happens inside the game.
+Reading a typed line as a command, working out the money, and the words and tables that are printed
+are only tested. Where a rule has another gap, it says so.
 
 - **The counts agree.** For each good, the items delivered always equal those on the shelf, sold and
-  thrown out. Each week's whole order is delivered, and nothing is sold from an empty shelf, since
-  no two ingredients of a meal can call for the same good. That goods spoil on time, and that the
-  oldest go first, is only tested.
-- **Substitutes.** In every meal that the shop records as cooked, the household bought each first
-  choice that was on the shelf at its turn. Otherwise it bought one of the recipe's substitutes that
-  it doesn't refuse, if any was there. That it's the best of those is only tested.
+  thrown out. Each week's whole order is delivered, and nothing is sold from an empty shelf. That
+  goods spoil on time, and that the oldest go first, is only tested.
+- **Substitutes.** For a meal that it cooks, a household buys each first choice that's on the shelf
+  at its turn. Otherwise it buys one of the recipe's substitutes that it accepts, if any is there.
+  That it picks the best of those is only tested.
 - **Abandoned meals.** A meal is abandoned exactly when an essential ingredient is missing, along
-  with all of its substitutes that the household accepts, and then the stock doesn't change. The
-  record names just those ingredients. Every sale belongs to a meal that was cooked.
-- **The week's record.** Each household that comes shops once for each meal that it had in mind,
-  and the outcome is recorded under that week, household and meal. Nothing else is recorded, and
-  earlier weeks are never rewritten. Who comes is settled by the goodwill that the week began with.
-  How goodwill rises and falls is only tested.
-- **The neighborhood.** No week changes it, and the meals in mind depend only on it and the week's
-  number. That it's made from your seed, and what it likes, is only tested.
+  with every substitute that the household accepts. Nothing is bought for it, and the shop's record
+  names just those ingredients. Every sale belongs to a meal that was cooked.
+- **The shop's record.** Each household that comes shops once for each meal that it had in mind,
+  and the outcome is recorded under that week, household and meal. No other meal is recorded, and
+  earlier weeks are never rewritten. Whether a household comes goes by its goodwill toward the shop
+  as the week begins. How goodwill rises and falls, and the totals of visits and of meals that went
+  to the supermarket, are only tested.
+- **The neighborhood.** Nothing that you do changes it, or the meals that people have in mind each
+  week. That it's made from your seed, and what it likes, is only tested.
 - **The shelf.** No more than 96 inches are shared out, and no order or level is larger than its
   shelf holds. After a delivery and at a week's end, no good has more on the shelf than fits. A new
   share, order or level is applied to the goods that it names and no others, and an order or a level
   is refused only if it won't fit. How much fits on a share, and that shares which fit are accepted,
   is only tested.
-- **Figures that come back.** A good's fixed order or level is its chosen figure or what its shelf
-  holds, whichever is less. Only `order`, `keep` and `open` change a chosen figure, and only the
-  first two change whether a good is kept. So moving shelf space around and putting it all back
-  leaves the game as it was. Opening changes no share, fixed order or level, and makes each figure
-  the chosen one. That `shelf` and the confirmations print those figures, and the order that the
-  next van brings, is only tested.
-- **Kept goods.** Once the van has been, a kept good has at least its level on the shelf. If any of
-  it came, it has exactly its level, and none was pushed out. Otherwise it loses only what no longer
-  fits. A week counts as sold out, once, exactly when there was some after the van and customers
-  bought it all. The table that `open` prints, and which weeks it adds up, are only tested.
-- **The cooking show.** An `open` has word of it exactly when it was on in one of the weeks opened,
-  and has it as still on exactly when it was on in the last. Which weeks it's on, and printing the
-  right line in the right place, are only tested.
+- **Orders and levels that come back.** Shrinking a shelf cuts its fixed order or level to fit.
+  Moving shelf space around and putting it all back leaves the game as it was, if there's no `open`,
+  `order` or `keep` in between. Opening makes a cut final, and changes no share, fixed order or
+  level. Only `order` and `keep` change whether a good is kept.
+- **Kept goods.** Once the van has been, a kept good has at least its level on the shelf. If the van
+  brought any, it has exactly its level, and none was pushed out. If not, only what no longer fits
+  is cleared away. A week counts as sold out, once, exactly when there was some after the van and
+  customers bought it all. Which weeks the table of kept goods adds up is only tested.
+- **The cooking show.** An `open` has word of it exactly when it was on in one of the weeks just
+  opened, and word that it's still on exactly when it was on in the last. Which weeks it's on, and
+  that the report names its dish only once it has begun, are only tested.
 - **Commands.** One that's refused changes nothing. Only `open` changes the shop, so a chat can't
-  affect what anyone buys. It runs the weeks that you ask for, up to the year's end, and delivers
-  your orders to your shares of the shelf, working out a kept good's afresh each week. A long `open`
-  leaves the shop exactly as single ones would. Reading a typed line as a command is only tested.
+  affect what anyone buys. `open` runs the weeks that you ask for, up to the year's end, and
+  delivers your orders, working out a kept good's afresh each week. A long `open` leaves the shop
+  exactly as single ones would.
 - **Chat.** Each story holds all that the shop recorded of one household's visit last week, and
-  nothing else. When you may chat, what it costs, choosing the households, and putting their names
-  and stories in words are only tested.
-- **The tally behind the notes and the report.** Of the meals that it's given, it counts each want
-  under what became of it, and each sale once, as a first choice or a substitute. Over the whole
-  record, its sales equal the stock's. Which meals it's given, adding its counts up as "Came in
-  for", and the printed tables are only tested.
-- **Quitting.** It changes nothing but that the game is over, and a report is drawn up exactly when
-  the shop has opened for a week. That's made from the shop as it stands, the wages so far, and the
-  profit of just as many weeks of Aunt Vera's plan, so a share, an order or a level that you've typed
-  since opening makes no difference. There's a finding about the show's dish exactly when the show
-  was on in one of the weeks that it's asked about. That those are the weeks opened, working out the
-  wages and profits, and all that's printed are only tested.
+  nothing else. When you may chat, whom you hear from, and their remarks on where they usually shop
+  are only tested.
+- **The tally behind the notes and the report.** Each want is counted under what became of it, and
+  each sale once, as a first choice or a substitute. Over the shop's whole record, those sales equal
+  the items sold. That the right meals are tallied, and adding the counts up as "Came in for", are
+  only tested.
+- **Quitting.** `quit` changes nothing in the shop, your orders or your notes. A report is made from
+  the shop as it stands, beside just as many weeks of Aunt Vera's plan. So a share, an order or a
+  level that you've typed since you last opened makes no difference to it. The step that quits draws
+  up a report exactly when the shop has opened for at least a week. That `quit` takes that step and
+  ends the game, that week 52 ends with a report, and that you start on that same plan of Aunt
+  Vera's are only tested.
 
 ## What's only tested
 
