@@ -1,10 +1,7 @@
 # Notes
 
 ## Open questions
-- What should the report say of the cooking show if I quit before it has begun? The ticket asks for
-  "the same four findings", but the show starts between weeks 16 and 40, and until then "The cooking
-  show's dish was tacos." tells of something that never happened, against rule 5. For now, that line
-  is left out until the shop has opened for a week of the show.
+None.
 
 ## Rules that must always hold
 1. Every item delivered is on a shelf, sold or thrown out, and the counts agree exactly.
@@ -68,7 +65,9 @@
 - A chat costs $8, and there are two a week. They go to those you've gone longest without hearing
   from, however early or late in the week they came. Chatting doesn't change what anyone buys.
 - A customer who has gone off the shop says so only after staying away for more than half of the
-  last eight weeks. A loyal one says so only after missing at most one week in eight.
+  last eight weeks. A loyal one says so only after missing at most one week in eight. Before week 8,
+  both are judged on the weeks opened so far, so three weeks away out of five is enough for the
+  first, and the second takes a visit in every week.
 - Profit is takings, less the cost of what was sold or thrown out, less $90 a week in rent. Wages
   for chats come off only in the report. You can't go bankrupt.
 - "Came in for" counts every first choice of every meal that was shopped for here, even an

@@ -41,6 +41,9 @@ the figure comes back with it. Once you open, the cut is final.
 
 If you quit before the cooking show has begun, the report doesn't name its dish.
 
+**Ctrl-D and Ctrl-C end the game with no report,** and nothing is saved. To see your report before
+the year is over, type `quit`.
+
 ## What's proved
 
 These hold for every seed and every way of playing. They're about what happens inside the game.

@@ -1503,3 +1503,37 @@ test "opening that last week gives the whole year's report" {
     """
   expect replay(transcript, seed: 5) == transcript
 }
+
+test "before week 8, a customer's habit is judged on the weeks opened so far" {
+  transcript = """
+    > open 5
+    THE REGISTER, weeks 1 to 5
+      onions     69   $89.70        chicken    28  $154.00
+      cheddar    47  $169.20        beans      22   $28.60
+      pasta      40   $60.00        eggs       21   $67.20
+      beef       40  $260.00        rice       19   $41.80
+      ketchup    38   $72.20        butter     18   $64.80
+      tomatoes   30   $87.00        potatoes    9   $19.80
+      bread      29   $75.40        margarine   5    $8.00
+      cabbage    29   $43.50
+    Thrown out: 6 bread, 2 butter and 2 chicken.
+    Takings $1,241.20, less goods $597.90, waste $16.20 and rent $450.00.
+    Profit: $177.10
+
+    About 17 of the 30 households came in each week.
+    > chat
+    You pay $8.00 to have the till minded, and step outside.
+    Mrs. Abara: "You had everything for a stew. I gave up on quesadillas: you
+        had no tortillas."
+    Mr. Bianchi: "I gave up on spaghetti: you had no pasta. I made a stew, but
+        with chicken instead of beef."
+    Mr. Gallagher: "I gave up on quesadillas: you had no tortillas. I made
+        omelets, but with cheddar instead of feta and no spinach. I gave up on
+        mapo tofu: you had no tofu. To be honest, I mostly go to the supermarket
+        now."
+    Ms. Haddad: "You had everything for spaghetti. I made a curry, but with
+        cabbage instead of spinach. I made tacos, but with bread instead of
+        tortillas."
+    """
+  expect replay(transcript, seed: 112) == transcript
+}
