@@ -1,0 +1,60 @@
+// The sentences under the report's table, as a player reads them at the end of a game.
+import ./game { Game }
+
+fn words_in(reply: Str) -> Text {
+  (_, some(report)) = reply.cut_text("THE YEAR'S REPORT") else panic("there's a report")
+  report.cut_text("\n\n").1 else panic("a blank line follows the table")
+}
+
+// Types those lines, the last of which ends the game.
+fn words_after(take game: Game, lines: [Str]) -> Text {
+  var reply = ""
+  for line in lines { reply = game.respond(line) }
+  words_in(reply)
+}
+
+// A new game in which all twenty goods have shelf, and are kept full.
+fn well_stocked(seed: Int) -> Game {
+  var game = Game.new(seed)
+  shares = [
+    "bread 7 tortillas 5 pasta 5 noodles 5 rice 5 potatoes 7 eggs 6 butter 3 margarine 3 cheddar 3",
+    "feta 3 beef 6 chicken 6 tofu 4 beans 3 tomatoes 6 ketchup 4 onions 3 spinach 6 cabbage 6",
+  ]
+  levels = [
+    "bread 14 tortillas 15 pasta 15 noodles 15 rice 15 potatoes 14 eggs 12 butter 12 margarine 12",
+    "cheddar 12 feta 12 beef 12 chicken 12 tofu 12 beans 12 tomatoes 12 ketchup 12 onions 12",
+    "spinach 12 cabbage 12",
+  ]
+  _ = game.respond("shelf {shares.join(" ")}")
+  _ = game.respond("keep {levels.join(" ")}")
+  game
+}
+
+test "a year without a chat earns a name for being well stocked, and not for listening" {
+  expect words_after(well_stocked(0), ["open 52"]) == """
+    The register flattered chicken: you sold 347, but people came in for 123.
+    The register hid onions: people came in for 1,867, but you sold 624.
+    The meal most often abandoned was a stew (165 times).
+    The cooking show's dish was a Greek salad.
+
+    Of 3,877 meals in the neighborhood, you supplied 1,372 just as planned, 1,031
+    were made with what you had, 593 were abandoned and 881 went to the
+    supermarket.
+    Of 9,255 items delivered, 8,394 were sold, 760 were thrown out and 101 are on
+    the shelf.
+
+    Your profit for the year: $7,376.40, after $0.00 in wages.
+    Had you changed nothing: $514.10.
+    Word is getting around that you're well stocked.
+    """
+}
+
+test "a refused chat isn't listening" {
+  expect words_after(well_stocked(17), ["chat", "open", "quit"])
+    .ends_with("\nWord is getting around that you're well stocked.")
+}
+
+test "one paid chat is listening, even if it came after the shop last opened" {
+  expect words_after(well_stocked(10), ["open", "chat", "quit"])
+    .ends_with("\nWord is getting around that you listen.")
+}
