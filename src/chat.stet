@@ -35,7 +35,9 @@ spec fn visit_in(attempts: [Attempt], week: Int, household: Size) -> [Attempt] {
 
 // Talks to some of last week's customers, starting with those you've gone longest without.
 pub fn Notebook.chat(edit self, shop: Shop) -> List<Story> {
+  // A chat is paid for unless it's refused.
   claim if fails { identical(self, old self) }
+  claim if succeeds { @wages() == (old self).wages() + hourly_wage }
 
   // Each story is all that the shop recorded of one visit last week, and goes in the notebook.
   claim if succeeds {

@@ -39,6 +39,8 @@ pub type Game { shop: Shop, plan: Plan, notebook: Notebook, has_quit: Bool = fal
   }
 
 pub fn Game.new(seed: Int) -> Game {
+  claim result.notebook.wages() == 0
+
   Game { shop: Shop.new(seed), plan: aunt.plan_for(seed), notebook: Notebook.new() }
 }
 

@@ -110,6 +110,9 @@ fn stock_take(shop: Shop) -> Text {
 pub fn so_far(shop: Shop, wages: Usd, unchanged_profit: Usd) -> Text {
   require shop.weeks_done() > 0
 
+  // Only a player who has paid for a chat is said to listen.
+  claim if result.ends_with("you listen.") { wages > 0 }
+
   weeks = shop.weeks_done()
   (heading_end, period) = if shop.is_year_over() {
     ("", "for the year")

@@ -58,3 +58,35 @@ test "one paid chat is listening, even if it came after the shop last opened" {
   expect words_after(well_stocked(10), ["open", "chat", "quit"])
     .ends_with("\nWord is getting around that you listen.")
 }
+
+// The counts in a sentence, in order.
+fn counts_in(sentence: Str) -> List<Int> {
+  sentence.words().filter_map(word => word.replace(",", "").to_int())
+}
+
+type Move = open | chat | notes
+
+test "the closing line goes by the share of meals as planned, and by whether a chat was paid for" (
+  seed: Int,
+  moves: List<Move>,
+) {
+  var game = well_stocked(seed), has_paid = false
+  for move in moves.first_items(6) + [Move.open] + moves.last_items(1) {
+    if game.respond(move.name).starts_with("You pay") { has_paid = true }
+  }
+
+  words = words_in(game.respond(each("quit", "open 52")))
+  (_, some(sentence)) = words.cut_text("Of ") else panic("the meals are counted")
+  [meals, as_planned, ..] = counts_in(sentence) else panic("five figures")
+  closing_line = match 100 * as_planned / meals {
+    0..=14 => "People are surprised to hear that the shop is still open."
+    15..=29 => "It's a handy shop, people say, if you don't mind what you get."
+    30..=44 if has_paid => "Word is getting around that you listen."
+    30..=44 => "Word is getting around that you're well stocked."
+    45..=59 => "People have started writing their lists with your shelves in mind."
+    else => "The supermarket has sent someone to take notes."
+  }
+
+  expect words.ends_with("\n{closing_line}")
+  expect has_paid or not words.contains("listen")
+}
