@@ -28,6 +28,7 @@ None.
 13. If I've changed nothing and never chatted, the report's two profits are equal, whenever I quit.
 14. A game that's played to the end of week 52 prints exactly what it would if `quit` gave no
     report.
+15. The report says that I listen only if I've paid for a chat.
 
 ## Other rules
 - A new share of the shelf takes effect when the next week starts. Stock that no longer fits is
@@ -81,4 +82,7 @@ None.
   more than they sold. One sale is first added for each week opened.
 - The report leaves out a finding that has nothing to tell. It names the cooking show's dish only if
   the show was on in one of the weeks opened.
+- The closing line goes by the share of the neighborhood's meals that went as planned, and changes
+  at 15, 30, 45 and 60 percent. The middle line says that you listen if you've paid for a chat, even
+  since the shop last opened, and otherwise that you're well stocked. A refused chat doesn't count.
 - A typed line may be of any length.

@@ -88,12 +88,13 @@ fn MealCounts.summary(self) -> Text {
   "Of {@total().with_commas()} meals in the neighborhood, {listed(outcomes)}."
 }
 
-table verdict(percent_as_planned: Int) -> Str {
-  0..=14  => "People are surprised to hear that the shop is still open."
-  15..=29 => "It's a handy shop, people say, if you don't mind what you get."
-  30..=44 => "Word is getting around that you listen."
-  45..=59 => "People have started writing their lists with your shelves in mind."
-  else    => "The supermarket has sent someone to take notes."
+table verdict(percent_as_planned: Int, has_chatted: Bool) -> Str {
+  0..=14  | _     => "People are surprised to hear that the shop is still open."
+  15..=29 | _     => "It's a handy shop, people say, if you don't mind what you get."
+  30..=44 | true  => "Word is getting around that you listen."
+  30..=44 | false => "Word is getting around that you're well stocked."
+  45..=59 | _     => "People have started writing their lists with your shelves in mind."
+  _       | _     => "The supermarket has sent someone to take notes."
 }
 
 fn stock_take(shop: Shop) -> Text {
@@ -139,6 +140,6 @@ pub fn so_far(shop: Shop, wages: Usd, unchanged_profit: Usd) -> Text {
 
     Your profit {period}: {dollars(shop.books_since(1).profit() - wages)}, after {dollars(wages)} in wages.
     Had you changed nothing: {dollars(unchanged_profit)}.
-    {verdict(100 * meals.as_planned / meals.total())}
+    {verdict(100 * meals.as_planned / meals.total(), has_chatted: wages > 0)}
     """
 }

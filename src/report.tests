@@ -87,13 +87,21 @@ test "the verdict goes by the share of all the neighborhood's meals that went as
   plan.set_orders(Good.all.map(good => (good, plan.capacity(good))))
   report = so_far(Shop.after_weeks(each(1, 2, 3), plan, 52), wages: 0, unchanged_profit: 0)
   [meals, as_planned, ..] = numbers_after(report, "\n\nOf ") else panic("five figures")
-  expect report.ends_with(verdict(100 * as_planned / meals))
-  expect not report.ends_with(verdict(0))
+  expect report.ends_with(verdict(100 * as_planned / meals, has_chatted: false))
+  expect not report.ends_with(verdict(0, has_chatted: false))
 }
 
 test "the verdict changes every 15 points, up to 60" {
   percent = each(1..=100)
-  expect (verdict(percent) != verdict(percent - 1)) == (percent is 15 | 30 | 45 | 60)
+  has_chatted = each(false, true)
+  expect (verdict(percent, has_chatted) != verdict(percent - 1, has_chatted))
+    == (percent is 15 | 30 | 45 | 60)
+}
+
+test "a chat changes only the middle verdict" {
+  percent = each(0..=100)
+  expect (verdict(percent, has_chatted: true) != verdict(percent, has_chatted: false))
+    == (30 <= percent < 45)
 }
 
 test "the findings name the widest gaps, and only real ones" {
