@@ -90,3 +90,37 @@ test "the closing line goes by the share of meals as planned, and by whether a c
   expect words.ends_with("\n{closing_line}")
   expect has_paid or not words.contains("listen")
 }
+
+test "a quitter is told of every meal that ties for most abandoned" {
+  expect words_after(Game.new(2), ["open", "quit"]) == """
+    The register flattered ketchup: you sold 11, but people came in for 0.
+    The register hid spinach: people came in for 15, but you sold 0.
+    The meals most often abandoned were spaghetti, mapo tofu and a Greek salad (3
+    times each).
+
+    Of 72 meals in the neighborhood, you supplied 7 just as planned, 25 were made
+    with what you had, 15 were abandoned and 25 went to the supermarket.
+    Of 126 items delivered, 117 were sold, 2 were thrown out and 7 are on the
+    shelf.
+
+    Your profit so far: $59.60, after $0.00 in wages.
+    Had you changed nothing: $59.60.
+    People are surprised to hear that the shop is still open.
+    """
+}
+
+test "a tie for most abandoned at the year's end" {
+  findings = words_after(Game.new(55), ["open 52"]).cut_text("\n\n").0
+  expect findings == """
+    The register flattered cabbage: you sold 546, but people came in for 35.
+    The register hid spinach: people came in for 1,083, but you sold 0.
+    The meals most often abandoned were quesadillas and a Greek salad (134 times
+    each).
+    The cooking show's dish was grilled cheese.
+    """
+}
+
+test "a tie at one is 1 time each" {
+  expect words_after(well_stocked(10), ["open", "chat", "quit"])
+    .contains("\nThe meals most often abandoned were a curry and a stew (1 time each).\n")
+}
