@@ -48,13 +48,37 @@ fn most_hidden(demands: [(Good, Demand)], weeks: Size) -> Text? {
 
 fn is_abandoned(attempt: Attempt) -> Bool { attempt.outcome is :abandoned(_) }
 
-fn most_abandoned(attempts: [Attempt]) -> Text? {
+spec fn times_abandoned(meal: Meal, attempts: [Attempt]) -> Int {
+  attempts.count(attempt => attempt.meal == meal and attempt.outcome is :abandoned(_))
+}
+
+// Each of these meals was abandoned that many times. They're in the cookbook's order.
+data MostAbandoned { meals: List<Meal>, times: Int }
+
+fn find_most_abandoned(attempts: [Attempt]) -> MostAbandoned? {
+  claim (result is none) == every meal: Meal { times_abandoned(meal, attempts) == 0 }
+
+  // Each meal that's named was abandoned that often, and every other one less often.
+  claim if result is some(most) {
+    most.meals.size > 0 and every meal: Meal {
+      times = times_abandoned(meal, attempts)
+      if most.meals.has(meal) { times == most.times } else { times < most.times }
+    }
+  }
+
   counts = Meal.all.map(
     meal => (meal, attempts.count(attempt => attempt.meal == meal and is_abandoned(attempt)))
   )
   (meal, times) = try counts.max_by(count => count.1)
   if times == 0 { return none }
-  "The meal most often abandoned was {meal.title} ({times.with_noun("time", "times")})."
+  MostAbandoned { meals: [meal], times }
+}
+
+fn most_abandoned(attempts: [Attempt]) -> Text? {
+  most = try find_most_abandoned(attempts)
+  titles = listed(most.meals.map(meal => "{meal.title}"))
+  times = most.times.with_noun("time", "times")
+  "The meal most often abandoned was {titles} ({times})."
 }
 
 // The report tells only what happened, so it says nothing of a show that's still to come.

@@ -1,4 +1,5 @@
 import ./aunt
+import ./notes_view { cookbook }
 import ./plan { Plan }
 import ./shopping { Outcome, Pick }
 
@@ -79,6 +80,40 @@ test "the meal named as most abandoned is that, and not the one most often shopp
   attempts = outcomes.map(((meal, outcome)) => Attempt { week: 1, household: 0, meal, outcome })
   expect most_abandoned(attempts) == "The meal most often abandoned was burgers (2 times)."
   expect most_abandoned(attempts[1..3]) is none
+}
+
+type Times = Int where 0 <= it <= 3
+
+test "the sentence names just the meals that no other outdid, in the cookbook's order" (
+  times: [Times; 15],
+  cooked: List<Meal>,
+) {
+  var attempts = cooked.map(meal => Attempt { week: 1, household: 0, meal, outcome: :cooked([]) })
+  for at, meal in reverse Meal.all {
+    attempts.grow_by(times[at], Attempt {
+      week: 1,
+      household: 0,
+      meal,
+      outcome: :abandoned([:beef]),
+    })
+  }
+
+  worst = Meal.all.filter(meal => times.all(other => other <= times[Int(meal)]))
+  titles = cookbook()
+    .lines()
+    .map(line => "{line.cut(':').0}")
+    .filter(title => worst.any(meal => meal.title == title))
+  count = times[Int(worst[0])]
+  how_often = if count == 1 { "1 time" } else { "{count} times" }
+  expected: Text? = if count == 0 {
+    none
+  } else if titles is [title] {
+    "The meal most often abandoned was {title} ({how_often})."
+  } else {
+    "The meals most often abandoned were {listed(titles)} ({how_often} each)."
+  }
+
+  expect most_abandoned(attempts) == expected.map(sentence => paragraph(sentence))
 }
 
 test "the verdict goes by the share of all the neighborhood's meals that went as planned" {
