@@ -29,6 +29,8 @@ None.
 14. A game that's played to the end of week 52 prints exactly what it would if `quit` gave no
     report.
 15. The report says that I listen only if I've paid for a chat.
+16. The meals that the report names as most often abandoned are exactly those that were, with the
+    right count.
 
 ## Other rules
 - A new share of the shelf takes effect when the next week starts. Stock that no longer fits is
@@ -80,6 +82,9 @@ None.
   share, an order or a level that was typed since the shop last opened makes no difference to it.
 - The good that the register hid is the one with the most wants for each sale, among those wanted
   more than they sold. One sale is first added for each week opened.
+- Meals that tie for most abandoned are all named, in the order of `recipes`, in a wrapped sentence
+  that ends "(3 times each)" or "(1 time each)". The findings on the flattered and the hidden good
+  name one good each, even in a tie.
 - The report leaves out a finding that has nothing to tell. It names the cooking show's dish only if
   the show was on in one of the weeks opened.
 - The closing line goes by the share of the neighborhood's meals that went as planned, and changes

@@ -69,16 +69,20 @@ fn find_most_abandoned(attempts: [Attempt]) -> MostAbandoned? {
   counts = Meal.all.map(
     meal => (meal, attempts.count(attempt => attempt.meal == meal and is_abandoned(attempt)))
   )
-  (meal, times) = try counts.max_by(count => count.1)
+  (_, times) = try counts.max_by(count => count.1)
   if times == 0 { return none }
-  MostAbandoned { meals: [meal], times }
+  MostAbandoned { meals: counts.filter(count => count.1 == times).map(count => count.0), times }
 }
 
 fn most_abandoned(attempts: [Attempt]) -> Text? {
   most = try find_most_abandoned(attempts)
   titles = listed(most.meals.map(meal => "{meal.title}"))
   times = most.times.with_noun("time", "times")
-  "The meal most often abandoned was {titles} ({times})."
+  if most.meals.size == 1 {
+    return "The meal most often abandoned was {titles} ({times})."
+  }
+
+  paragraph("The meals most often abandoned were {titles} ({times} each).")
 }
 
 // The report tells only what happened, so it says nothing of a show that's still to come.

@@ -189,7 +189,8 @@ test "the show's dish is named from the show's first week on, and never before" 
   weeks = each(1, 29, 30, 37, 38, 52)
   report = report_after(weeks, seed: 2)
   if weeks < 30 {
-    expect not report.contains("cooking show") and report.contains(" times).\n\nOf ")
+    last_words = if weeks == 1 { "\ntimes each)." } else { " times)." }  // Week 1 ends in a tie.
+    expect not report.contains("cooking show") and report.contains("{last_words}\n\nOf ")
   } else {
     expect report.contains(" times).\nThe cooking show's dish was tacos.\n\nOf ")
   }
