@@ -1,5 +1,6 @@
 // The sentences under the report's table, as a player reads them at the end of a game.
 import ./game { Game }
+import ./goods { Good }
 
 fn words_in(reply: Str) -> Text {
   (_, some(report)) = reply.cut_text("THE YEAR'S REPORT") else panic("there's a report")
@@ -123,4 +124,49 @@ test "a tie for most abandoned at the year's end" {
 test "a tie at one is 1 time each" {
   expect words_after(well_stocked(10), ["open", "chat", "quit"])
     .contains("\nThe meals most often abandoned were a curry and a stew (1 time each).\n")
+}
+
+// A new game in which only these goods are ordered.
+fn ordering_only(seed: Int, orders: Str) -> Game {
+  var game = Game.new(seed)
+  for good in Good.all { _ = game.respond("order {good.name} 0") }
+  _ = game.respond("order {orders}")
+  game
+}
+
+// The paragraphs that count the meals and the items.
+fn tallies_in(words: Str) -> Text {
+  (_, some(rest)) = words.cut_text("\n\nOf ") else panic("the meals are counted")
+  "Of {rest.cut_text("\n\n").0}"
+}
+
+test "one item was delivered, and is on the shelf" {
+  expect tallies_in(words_after(ordering_only(2, "pasta 1"), ["open", "quit"])) == """
+    Of 72 meals in the neighborhood, you supplied 0 just as planned, 0 were made
+    with what you had, 47 were abandoned and 25 went to the supermarket.
+    Of 1 item delivered, 0 were sold, 0 were thrown out and 1 is on the shelf.
+    """
+}
+
+test "one meal was made, and one item was thrown out" {
+  game = ordering_only(0, "bread 1 eggs 1 margarine 1")
+  expect tallies_in(words_after(game, ["open", "quit"])) == """
+    Of 77 meals in the neighborhood, you supplied 0 just as planned, 1 was made
+    with what you had, 32 were abandoned and 44 went to the supermarket.
+    Of 3 items delivered, 2 were sold, 1 was thrown out and 0 are on the shelf.
+    """
+}
+
+test "one meal was abandoned" {
+  expect tallies_in(words_after(well_stocked(17), ["open", "quit"])) == """
+    Of 70 meals in the neighborhood, you supplied 28 just as planned, 9 were made
+    with what you had, 1 was abandoned and 32 went to the supermarket.
+    Of 256 items delivered, 135 were sold, 16 were thrown out and 105 are on the
+    shelf.
+    """
+}
+
+test "Aunt Vera's first week can leave a count of one" {
+  (seed, phrase) = each((1, " 1 is on the shelf"), (13, " 1 was thrown out"))
+  expect words_after(Game.new(seed), ["open", "quit"]).replace("\n", " ").contains(phrase)
 }
