@@ -7,6 +7,7 @@ import ./meals { Meal }
 import ./neighborhood { Craze }
 import ./prose { columns, dollars, listed, paragraph }
 import ./shop { Attempt, Shop }
+import ./stock { Stock }
 
 fn wants_and_sales(shop: Shop, demands: [(Good, Demand)]) -> Text {
   var rows: List<List<Text>> = [
@@ -125,8 +126,8 @@ table verdict(percent_as_planned: Int, has_chatted: Bool) -> Str {
   _       | _     => "The supermarket has sent someone to take notes."
 }
 
-fn stock_take(shop: Shop) -> Text {
-  bins = Good.all.map(good => copy shop.stock.bin(good))
+fn stock_take(stock: Stock) -> Text {
+  bins = Good.all.map(good => copy stock.bin(good))
   counts: List<Text> = [
     "{bins.sum(bin => bin.sold).with_commas()} were sold",
     "{bins.sum(bin => bin.thrown_out).with_commas()} were thrown out",
@@ -164,7 +165,7 @@ pub fn so_far(shop: Shop, wages: Usd, unchanged_profit: Usd) -> Text {
     {findings.filter_map(finding => finding).join("\n")}
 
     {paragraph(meals.summary())}
-    {paragraph(stock_take(shop))}
+    {paragraph(stock_take(shop.stock))}
 
     Your profit {period}: {dollars(shop.books_since(1).profit() - wages)}, after {dollars(wages)} in wages.
     Had you changed nothing: {dollars(unchanged_profit)}.

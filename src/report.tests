@@ -82,10 +82,10 @@ test "the meal named as most abandoned is that, and not the one most often shopp
   expect most_abandoned(attempts[1..3]) is none
 }
 
-type Times = Int where 0 <= it <= 3
+type Few = Int where 0 <= it <= 3
 
 test "the sentence names just the meals that no other outdid, in the cookbook's order" (
-  times: [Times; 15],
+  times: [Few; 15],
   cooked: List<Meal>,
 ) {
   var attempts = cooked.map(meal => Attempt { week: 1, household: 0, meal, outcome: :cooked([]) })
@@ -194,4 +194,56 @@ test "the show's dish is named from the show's first week on, and never before" 
   } else {
     expect report.contains(" times).\nThe cooking show's dish was tacos.\n\nOf ")
   }
+}
+
+// Every word that follows a count has to be listed here, so that a new phrase can't go unchecked.
+fn expect_words_to_agree_with_counts(text: Str) {
+  words = text.words().list()
+  for at in 1..words.size {
+    if words[at - 1].ends_with(",") { continue }
+    count = words[at - 1].trim_prefix("(").replace(",", "").to_int() else continue
+    word = words[at].trim_chars(ascii_set(")."))
+    if count == 1 {
+      expect word is "week" | "time" | "meal" | "item" | "was" | "is" | "just" | "went"
+    } else {
+      expect word is "weeks" | "times" | "meals" | "items" | "were" | "are" | "just" | "went"
+    }
+  }
+}
+
+test "in a nearly empty shop's report, each word agrees with its count" (
+  seed: Int,
+  orders: List<(Good, Few)>,
+) {
+  var plan = Plan.empty()
+  plan.share_shelf(Good.all.map(good => (good, 2)))
+  for (good, count) in orders { plan.set_orders([(good, count)]) }
+  report = so_far(Shop.after_weeks(seed, plan, each(1, 2)), wages: 0, unchanged_profit: 0)
+  (_, some(under_table)) = report.cut_text("\n\n") else panic("a blank line follows the table")
+  expect_words_to_agree_with_counts("{report.lines()[0]}\n{under_table}")
+}
+
+fn each_count() -> Size { each(0, 1, 2, 21, 1001) }
+
+test "each count of meals has its own verb" {
+  meals = MealCounts {
+    as_planned: each(0, 1, 2),
+    made_do: each_count(),
+    abandoned: each_count(),
+    at_supermarket: each(0, 1, 2),
+  }
+
+  expect_words_to_agree_with_counts(meals.summary())
+}
+
+// No game sells just one item, since every recipe has two essentials.
+test "each count of items has its own verb" {
+  (sold, spoiled, left) = (each_count(), each_count(), each_count())
+  var stock = Stock.new()
+  stock.deliver(:rice, sold + left, week: 1, capacity: sold + left)
+  stock.deliver(:bread, spoiled, week: 1, capacity: spoiled)
+  for _ in 0..sold { stock.sell(:rice) }
+  stock.throw_out_spoiled(week: 1)
+  expect_words_to_agree_with_counts(stock_take(stock))
+  expect stock_take(stock).contains(" 1 was sold, ") == (sold == 1)
 }
