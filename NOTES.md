@@ -1,7 +1,10 @@
 # Notes
 
 ## Open questions
-None.
+- Should a good's name be singular after a count of one, outside the report? The register says
+  "Thrown out: 1 tomatoes", and the warning about the van can too. The ticket's "A count of one is
+  never worded as many" could cover that, but the ticket is about the report, and one of its own
+  cases has "1 tomatoes". For now, a good always goes by the name that you type.
 
 ## Rules that must always hold
 1. Every item delivered is on a shelf, sold or thrown out, and the counts agree exactly.
@@ -31,6 +34,7 @@ None.
 15. The report says that I listen only if I've paid for a chat.
 16. The meals that the report names as most often abandoned are exactly those that were, with the
     right count.
+17. In the report, a count of one is never worded as many, nor any other count, even 0, as one.
 
 ## Other rules
 - A new share of the shelf takes effect when the next week starts. Stock that no longer fits is

@@ -110,11 +110,11 @@ fn MealCounts.total(self) -> Int { @as_planned + @made_do + @abandoned + @at_sup
 fn MealCounts.summary(self) -> Text {
   outcomes: List<Text> = [
     "you supplied {@as_planned.with_commas()} just as planned",
-    "{@made_do.with_commas()} were made with what you had",
-    "{@abandoned.with_commas()} were abandoned",
+    "{@made_do.with_noun("was", "were")} made with what you had",
+    "{@abandoned.with_noun("was", "were")} abandoned",
     "{@at_supermarket.with_commas()} went to the supermarket",
   ]
-  "Of {@total().with_commas()} meals in the neighborhood, {listed(outcomes)}."
+  "Of {@total().with_noun("meal")} in the neighborhood, {listed(outcomes)}."
 }
 
 table verdict(percent_as_planned: Int, has_chatted: Bool) -> Str {
@@ -129,11 +129,11 @@ table verdict(percent_as_planned: Int, has_chatted: Bool) -> Str {
 fn stock_take(stock: Stock) -> Text {
   bins = Good.all.map(good => copy stock.bin(good))
   counts: List<Text> = [
-    "{bins.sum(bin => bin.sold).with_commas()} were sold",
-    "{bins.sum(bin => bin.thrown_out).with_commas()} were thrown out",
-    "{bins.sum(bin => bin.on_shelf()).with_commas()} are on the shelf",
+    "{bins.sum(bin => bin.sold).with_noun("was", "were")} sold",
+    "{bins.sum(bin => bin.thrown_out).with_noun("was", "were")} thrown out",
+    "{bins.sum(bin => bin.on_shelf()).with_noun("is", "are")} on the shelf",
   ]
-  "Of {bins.sum(bin => bin.delivered).with_commas()} items delivered, {listed(counts)}."
+  "Of {bins.sum(bin => bin.delivered).with_noun("item")} delivered, {listed(counts)}."
 }
 
 // `unchanged_profit` is what the same weeks would have made with Aunt Vera's plan.
