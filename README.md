@@ -39,7 +39,8 @@ kept good were delivered, sold and thrown out, and in how many weeks a customer 
 Shrinking a shelf cuts its fixed order or its level to fit. Give the space back before you open, and
 the figure comes back with it. Once you open, the cut is final.
 
-If you quit before the cooking show has begun, the report doesn't name its dish.
+The report names every meal that ties for most often abandoned. If you quit before the cooking show
+has begun, it doesn't name the show's dish.
 
 **Ctrl-D and Ctrl-C end the game with no report,** and nothing is saved. To see your report before
 the year is over, type `quit`.
@@ -48,7 +49,7 @@ the year is over, type `quit`.
 
 These hold for every seed and every way of playing. They're about what happens inside the game.
 Reading a typed line as a command, working out the money, and the words and tables that are printed
-are only tested. Where a rule has another gap, it says so.
+are only tested, except as "Listening" says. Where a rule has another gap, it says so.
 
 - **The counts agree.** For each good, the items delivered always equal those on the shelf, sold and
   thrown out. Each week's whole order is delivered, and nothing is sold from an empty shelf. That
@@ -99,6 +100,12 @@ are only tested. Where a rule has another gap, it says so.
   up a report exactly when the shop has opened for at least a week. That `quit` takes that step and
   ends the game, that week 52 ends with a report, and that you start on that same plan of Aunt
   Vera's are only tested.
+- **Listening.** The report ends with "you listen." only if you've paid wages. You start having paid
+  none, and only an accepted chat adds any. Which closing line you earn is otherwise only tested.
+- **The most abandoned meals.** If any meal was abandoned, at least one is picked as the most often
+  abandoned, and otherwise none is. Each that's picked was abandoned exactly as often as the count
+  says, and every other meal less often. That they're picked from the shop's whole record, and each
+  named once in the order of `recipes`, is only tested.
 
 ## What's only tested
 
@@ -116,6 +123,8 @@ are only tested. Where a rule has another gap, it says so.
   change nothing and never chat, the two profits have to be equal, in whichever week you quit.
 - A quitter's report has to agree with `register` on sales and profit, apart from the wages, and
   names the show's dish only if an `open` has spoken of the show.
+- The closing line has to match the share of meals that went as planned, and whether a chat was paid
+  for. Each word that follows a count in the report has to agree with it, as in "1 was sold".
 - Listening earns more than following the register.
 - Whatever is typed, the game goes on to its report or is quit.
 
