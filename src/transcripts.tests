@@ -1537,3 +1537,207 @@ test "before week 8, a customer's habit is judged on the weeks opened so far" {
     """
   expect replay(transcript, seed: 112) == transcript
 }
+
+test "before the first week there are recipes, but no register and no notes" {
+  transcript = """
+    > recipes
+    AUNT VERA'S COOKBOOK
+    spaghetti: pasta and tomatoes, with beef and onions if possible
+    tacos: tortillas and beef, with tomatoes and cheddar if possible
+    a stir-fry: noodles and tofu, with spinach and onions if possible
+    a curry: rice, chicken and onions, with spinach if possible
+    omelets: eggs and butter, with feta and spinach if possible
+    grilled cheese: bread, cheddar and butter
+    mapo tofu: tofu and rice, with beef and onions if possible
+    shakshuka: eggs and tomatoes, with feta and bread if possible (spring)
+    quesadillas: tortillas and cheddar, with chicken and spinach if possible
+        (spring)
+    a Greek salad: tomatoes and feta, with spinach and onions if possible
+        (summer)
+    burgers: beef and bread, with ketchup and cheddar if possible (summer)
+    chili: beans and tomatoes, with tortillas and onions if possible (autumn)
+    baked potatoes: potatoes and butter, with cheddar and beans if possible
+        (autumn)
+    a stew: beef, potatoes and onions, with cabbage if possible (winter)
+    noodle soup: chicken and noodles, with onions if possible (winter)
+    > register
+    The register is empty. Open the shop first.
+    > notes
+    You have no notes from then. Try a chat.
+    """
+  expect replay(transcript, seed: 3) == transcript
+}
+
+test "a third chat in a week is refused, and the notes add up the other two" {
+  transcript = """
+    > open
+    THE REGISTER, week 1
+      bread     14  $36.40        onions     4   $5.20
+      eggs      12  $38.40        pasta      2   $3.00
+      cheddar   12  $43.20        cabbage    2   $3.00
+      ketchup   10  $19.00        rice       1   $2.20
+      tomatoes   6  $17.40        potatoes   1   $2.20
+      beef       5  $32.50        chicken    1   $5.50
+    Thrown out: 2 chicken and 1 beef.
+    Takings $208.00, less goods $100.20, waste $9.00 and rent $90.00.
+    Profit: $8.80
+
+    15 of the 30 households came in.
+    > chat
+    You pay $8.00 to have the till minded, and step outside.
+    Mrs. Abara: "I made shakshuka, but with ketchup instead of tomatoes and
+        cheddar instead of feta. I gave up on quesadillas: you had no tortillas."
+    Ms. Delgado: "I made shakshuka, but with ketchup instead of tomatoes and
+        cheddar instead of feta. I gave up on quesadillas: you had no tortillas. I
+        made a stir-fry, but with rice instead of noodles, chicken instead of tofu
+        and cabbage instead of spinach."
+    Mr. Gallagher: "I made shakshuka, but with ketchup instead of tomatoes and
+        no feta. I gave up on quesadillas: you had no tortillas."
+    Mrs. Ito: "I gave up on quesadillas: you had no tortillas. I made tacos,
+        but with bread instead of tortillas and ketchup instead of tomatoes."
+    > chat
+    You pay $8.00 to have the till minded, and step outside.
+    Mr. Lindqvist: "I gave up on quesadillas: you had no tortillas. I gave up
+        on a Greek salad: you had no tomatoes. I made shakshuka, but with ketchup
+        instead of tomatoes and cheddar instead of feta."
+    Mrs. Petrov: "I gave up on a Greek salad: you had no tomatoes. I gave up
+        on quesadillas: you had no tortillas. I made shakshuka, but with ketchup
+        instead of tomatoes and cheddar instead of feta."
+    Miss Quill: "I gave up on quesadillas: you had no tortillas. I made
+        shakshuka, but with ketchup instead of tomatoes and cheddar instead of
+        feta."
+    Mr. Rosen: "I made shakshuka, but with cheddar instead of feta. I made
+        tacos, but with bread instead of tortillas. I gave up on quesadillas: you
+        had no tortillas."
+    > chat
+    You've no more hours to spare until you've opened for another week.
+    > notes
+    YOUR NOTES, on 8 visits
+    Good       Came in for  Got it  Bought as a substitute
+    tomatoes            11       2                       0
+    spinach             11       0                       0
+    tortillas           10       0                       0
+    cheddar             10       2                       6
+    feta                 9       0                       0
+    chicken              8       0                       1
+    bread                7       7                       2
+    eggs                 7       7                       0
+    onions               3       1                       0
+    beef                 2       2                       0
+    noodles              1       0                       0
+    tofu                 1       0                       0
+    rice                 0       0                       1
+    ketchup              0       0                       7
+    cabbage              0       0                       1
+    If every household came in, you'd have 30 visits a week.
+    """
+  expect replay(transcript, seed: 4) == transcript
+}
+
+test "the notes go back just as many weeks as you ask for" {
+  transcript = """
+    > open
+    THE REGISTER, week 1
+      cheddar    13  $46.80        butter      4  $14.40
+      onions     10  $13.00        beef        4  $26.00
+      chicken     9  $49.50        margarine   3   $4.80
+      bread       8  $20.80        ketchup     3   $5.70
+      cabbage     8  $12.00        pasta       2   $3.00
+      rice        7  $15.40        potatoes    2   $4.40
+      eggs        6  $19.20        beans       1   $1.30
+      tomatoes    5  $14.50
+    Nothing was thrown out.
+    Takings $250.80, less goods $120.60, waste $0.00 and rent $90.00.
+    Profit: $40.20
+
+    18 of the 30 households came in.
+    > chat
+    You pay $8.00 to have the till minded, and step outside.
+    Mrs. Abara: "I gave up on quesadillas: you had no tortillas. I made a
+        curry, but with cabbage instead of spinach."
+    Mr. Bianchi: "I made shakshuka, but with cheddar instead of feta. I gave
+        up on quesadillas: you had no tortillas."
+    Mr. Eriksen: "You had everything for burgers. I gave up on quesadillas:
+        you had no tortillas."
+    Mrs. Fontaine: "You had everything for burgers. I made noodle soup, but
+        with pasta instead of noodles and no onions. I gave up on a curry: you had
+        no rice or chicken or onions."
+    > open
+    THE REGISTER, week 2
+      cheddar    15  $54.00        tomatoes    5  $14.50
+      onions     10  $13.00        butter      4  $14.40
+      bread       8  $20.80        beef        4  $26.00
+      eggs        8  $25.60        ketchup     3   $5.70
+      chicken     8  $44.00        pasta       2   $3.00
+      cabbage     8  $12.00        potatoes    2   $4.40
+      rice        7  $15.40        beans       2   $2.60
+      margarine   5   $8.00
+    Thrown out: 1 chicken.
+    Takings $263.40, less goods $126.60, waste $2.80 and rent $90.00.
+    Profit: $44.00
+
+    20 of the 30 households came in.
+    > chat
+    You pay $8.00 to have the till minded, and step outside.
+    Dr. Chaudhry: "I gave up on quesadillas: you had no tortillas or cheddar.
+        I gave up on grilled cheese: you had no bread or cheddar or butter."
+    Ms. Delgado: "I gave up on quesadillas: you had no tortillas. I made a
+        curry, but with cabbage instead of spinach."
+    Mr. Gallagher: "I made a curry, but with cabbage instead of spinach. I
+        made omelets, but with cheddar instead of feta and no spinach."
+    Mrs. Ito: "I gave up on quesadillas: you had no tortillas. I gave up on a
+        curry: you had no rice or onions."
+    > open
+    THE REGISTER, week 3
+      cheddar    10  $36.00        butter      4  $14.40
+      bread       8  $20.80        beef        4  $26.00
+      chicken     6  $33.00        tomatoes    3   $8.70
+      onions      6   $7.80        ketchup     3   $5.70
+      rice        5  $11.00        pasta       1   $1.50
+      eggs        5  $16.00        margarine   1   $1.60
+      cabbage     5   $7.50
+    Thrown out: 3 chicken and 2 tomatoes.
+    Takings $190.00, less goods $91.90, waste $10.80 and rent $90.00.
+    Profit: -$2.70
+
+    12 of the 30 households came in.
+    > notes 1
+    You have no notes from then. Try a chat.
+    > notes 2
+    YOUR NOTES, on 4 visits
+    Good       Came in for  Got it  Bought as a substitute
+    spinach              7       0                       0
+    chicken              6       2                       0
+    cheddar              4       0                       1
+    tortillas            3       0                       0
+    rice                 3       2                       0
+    onions               3       2                       0
+    butter               2       1                       0
+    bread                1       0                       0
+    eggs                 1       1                       0
+    feta                 1       0                       0
+    cabbage              0       0                       2
+    If every household came in, you'd have 30 visits a week.
+    > notes 3
+    YOUR NOTES, on 8 visits
+    Good       Came in for  Got it  Bought as a substitute
+    chicken             12       4                       0
+    spinach             12       0                       0
+    cheddar              9       2                       2
+    tortillas            6       0                       0
+    onions               6       3                       0
+    rice                 5       3                       0
+    bread                4       3                       0
+    eggs                 2       2                       0
+    butter               2       1                       0
+    feta                 2       0                       0
+    beef                 2       2                       0
+    ketchup              2       2                       0
+    noodles              1       0                       0
+    tomatoes             1       1                       0
+    pasta                0       0                       1
+    cabbage              0       0                       3
+    If every household came in, you'd have 30 visits a week.
+    """
+  expect replay(transcript, seed: 6) == transcript
+}
