@@ -1741,3 +1741,323 @@ test "the notes go back just as many weeks as you ask for" {
     """
   expect replay(transcript, seed: 6) == transcript
 }
+
+test "a chat with nobody left is refused, and costs nothing" {
+  transcript = """
+    > order bread 0 pasta 0 rice 0 potatoes 0 eggs 0 butter 0 margarine 0 cheddar 0 beef 0 chicken 0 beans 0 tomatoes 0 ketchup 0 onions 0 cabbage 0
+    bread: 8 inches, room for 16, none on order yet.
+    pasta: 7 inches, room for 21, none on order yet.
+    rice: 4 inches, room for 12, none on order yet.
+    potatoes: 5 inches, room for 10, none on order yet.
+    eggs: 7 inches, room for 14, none on order yet.
+    butter: 1 inch, room for 4, none on order yet.
+    margarine: 6 inches, room for 24, none on order yet.
+    cheddar: 6 inches, room for 24, none on order yet.
+    beef: 4 inches, room for 8, none on order yet.
+    chicken: 7 inches, room for 14, none on order yet.
+    beans: 8 inches, room for 32, none on order yet.
+    tomatoes: 3 inches, room for 6, none on order yet.
+    ketchup: 10 inches, room for 30, none on order yet.
+    onions: 8 inches, room for 32, none on order yet.
+    cabbage: 12 inches, room for 24, none on order yet.
+    Free shelf: 0 of 96 inches.
+    > open 9
+    THE REGISTER, weeks 1 to 9
+    Nothing sold.
+    Nothing was thrown out.
+    Takings $0.00, less goods $0.00, waste $0.00 and rent $810.00.
+    Profit: -$810.00
+
+    About 11 of the 30 households came in each week.
+    > chat
+    You pay $8.00 to have the till minded, and step outside.
+    Mr. Rosen: "I gave up on a Greek salad: you had no tomatoes or feta. I
+        gave up on quesadillas: you had no tortillas or cheddar. I gave up on
+        chili: you had no beans or tomatoes. To be honest, I mostly go to the
+        supermarket now."
+    Mrs. Whitlock: "I gave up on shakshuka: you had no eggs or tomatoes. I
+        gave up on quesadillas: you had no tortillas or cheddar. I gave up on mapo
+        tofu: you had no tofu or rice."
+    Nurse Adeyemi: "I gave up on tacos: you had no tortillas or beef. I gave
+        up on quesadillas: you had no tortillas or cheddar."
+    > chat
+    There's nobody else who came in last week.
+    > quit
+    You hang up your apron.
+
+    THE YEAR'S REPORT, after 9 weeks
+               Came in        Got    Bought a     Went   Gave up   Sold as a
+    Good           for  Sold   it  substitute  without  the meal  substitute
+    spinach        142     0    0           0        0       142           0
+    cheddar        132     0    0           0        0       132           0
+    onions         111     0    0           0        0       111           0
+    chicken        105     0    0           0        0       105           0
+    tortillas      101     0    0           0        0       101           0
+    tomatoes        54     0    0           0        0        54           0
+    butter          45     0    0           0        0        45           0
+    bread           43     0    0           0        0        43           0
+    tofu            43     0    0           0        0        43           0
+    beef            39     0    0           0        0        39           0
+    noodles         36     0    0           0        0        36           0
+    rice            27     0    0           0        0        27           0
+    feta            23     0    0           0        0        23           0
+    pasta           17     0    0           0        0        17           0
+    beans           16     0    0           0        0        16           0
+    potatoes         6     0    0           0        0         6           0
+    eggs             6     0    0           0        0         6           0
+    cabbage          2     0    0           0        0         2           0
+    margarine        0     0    0           0        0         0           0
+    ketchup          0     0    0           0        0         0           0
+
+    The register hid spinach: people came in for 142, but you sold 0.
+    The meal most often abandoned was quesadillas (85 times).
+
+    Of 685 meals in the neighborhood, you supplied 0 just as planned, 0 were made
+    with what you had, 249 were abandoned and 436 went to the supermarket.
+    Of 0 items delivered, 0 were sold, 0 were thrown out and 0 are on the shelf.
+
+    Your profit so far: -$818.00, after $8.00 in wages.
+    Had you changed nothing: -$93.60.
+    People are surprised to hear that the shop is still open.
+    """
+  expect replay(transcript, seed: 1) == transcript
+}
+
+test "a week that suits nearly all who came earns the second best closing line" {
+  transcript = """
+    > shelf bread 4 tortillas 4 pasta 5 noodles 2 rice 6 potatoes 1 eggs 1 butter 2 margarine 0 cheddar 5 feta 2 beef 16 chicken 9 tofu 2 beans 0 tomatoes 15 ketchup 0 onions 11 spinach 10 cabbage 1
+    bread: 4 inches, room for 8, 8 a week on order.
+    tortillas: 4 inches, room for 12, none on order yet.
+    pasta: 5 inches, room for 15, 11 a week on order.
+    noodles: 2 inches, room for 6, none on order yet.
+    rice: 6 inches, room for 18, 9 a week on order.
+    potatoes: 1 inch, room for 2, 2 a week on order.
+    eggs: 1 inch, room for 2, 1 a week on order.
+    butter: 2 inches, room for 8, 4 a week on order.
+    margarine: no shelf, and none on order.
+    cheddar: 5 inches, room for 20, 13 a week on order.
+    feta: 2 inches, room for 8, none on order yet.
+    beef: 16 inches, room for 32, 8 a week on order.
+    chicken: 9 inches, room for 18, 13 a week on order.
+    tofu: 2 inches, room for 6, none on order yet.
+    beans: no shelf, and none on order.
+    tomatoes: 15 inches, room for 30, 6 a week on order.
+    ketchup: no shelf, and none on order.
+    onions: 11 inches, room for 44, 22 a week on order.
+    spinach: 10 inches, room for 20, none on order yet.
+    cabbage: 1 inch, room for 2, 2 a week on order.
+    Free shelf: 0 of 96 inches.
+    > keep bread 8 tortillas 12 pasta 15 noodles 6 rice 18 potatoes 2 eggs 2 butter 8 cheddar 20 feta 8 beef 32 chicken 18 tofu 6 tomatoes 30 onions 44 spinach 20 cabbage 2
+    bread: 4 inches, room for 8, kept at 8. The next van brings 8.
+    tortillas: 4 inches, room for 12, kept at 12. The next van brings 12.
+    pasta: 5 inches, room for 15, kept at 15. The next van brings 15.
+    noodles: 2 inches, room for 6, kept at 6. The next van brings 6.
+    rice: 6 inches, room for 18, kept at 18. The next van brings 18.
+    potatoes: 1 inch, room for 2, kept at 2. The next van brings 2.
+    eggs: 1 inch, room for 2, kept at 2. The next van brings 2.
+    butter: 2 inches, room for 8, kept at 8. The next van brings 8.
+    cheddar: 5 inches, room for 20, kept at 20. The next van brings 20.
+    feta: 2 inches, room for 8, kept at 8. The next van brings 8.
+    beef: 16 inches, room for 32, kept at 32. The next van brings 32.
+    chicken: 9 inches, room for 18, kept at 18. The next van brings 18.
+    tofu: 2 inches, room for 6, kept at 6. The next van brings 6.
+    tomatoes: 15 inches, room for 30, kept at 30. The next van brings 30.
+    onions: 11 inches, room for 44, kept at 44. The next van brings 44.
+    spinach: 10 inches, room for 20, kept at 20. The next van brings 20.
+    cabbage: 1 inch, room for 2, kept at 2. The next van brings 2.
+    Free shelf: 0 of 96 inches.
+    > open
+    THE REGISTER, week 1
+      onions     27   $35.10        tortillas   7   $18.20
+      beef       20  $130.00        bread       4   $10.40
+      tomatoes   19   $55.10        noodles     4    $8.80
+      spinach    12   $32.40        butter      3   $10.80
+      cheddar    11   $39.60        feta        3   $12.60
+      chicken    11   $60.50        tofu        3    $9.60
+      rice       10   $22.00        potatoes    1    $2.20
+      pasta       9   $13.50        cabbage     1    $1.50
+    Thrown out: 12 beef, 11 tomatoes, 8 spinach, 7 chicken and 4 bread.
+    Takings $462.30, less goods $216.90, waste $87.20 and rent $90.00.
+    Profit: $68.20
+
+    Kept       Level  Delivered  Sold  Thrown out  Weeks sold out
+    bread          8          8     4           4               0
+    tortillas     12         12     7           0               0
+    pasta         15         15     9           0               0
+    noodles        6          6     4           0               0
+    rice          18         18    10           0               0
+    potatoes       2          2     1           0               0
+    eggs           2          2     0           0               0
+    butter         8          8     3           0               0
+    cheddar       20         20    11           0               0
+    feta           8          8     3           0               0
+    beef          32         32    20          12               0
+    chicken       18         18    11           7               0
+    tofu           6          6     3           0               0
+    tomatoes      30         30    19          11               0
+    onions        44         44    27           0               0
+    spinach       20         20    12           8               0
+    cabbage        2          2     1           0               0
+
+    16 of the 30 households came in.
+    > quit
+    You hang up your apron.
+
+    THE YEAR'S REPORT, after 1 week
+               Came in        Got    Bought a     Went   Gave up   Sold as a
+    Good           for  Sold   it  substitute  without  the meal  substitute
+    onions          27    27   27           0        0         0           0
+    beef            20    20   20           0        0         0           0
+    tomatoes        19    19   19           0        0         0           0
+    spinach         12    12   12           0        0         0           0
+    cheddar         11    11   11           0        0         0           0
+    chicken         11    11   11           0        0         0           0
+    rice            10    10   10           0        0         0           0
+    pasta            9     9    9           0        0         0           0
+    tortillas        7     7    7           0        0         0           0
+    bread            4     4    4           0        0         0           0
+    noodles          4     4    4           0        0         0           0
+    butter           3     3    3           0        0         0           0
+    feta             3     3    3           0        0         0           0
+    tofu             3     3    3           0        0         0           0
+    potatoes         1     1    1           0        0         0           0
+    ketchup          1     0    0           0        1         0           0
+    cabbage          1     1    1           0        0         0           0
+    eggs             0     0    0           0        0         0           0
+    margarine        0     0    0           0        0         0           0
+    beans            0     0    0           0        0         0           0
+
+    The register hid ketchup: people came in for 1, but you sold 0.
+
+    Of 72 meals in the neighborhood, you supplied 37 just as planned, 1 was made
+    with what you had, 0 were abandoned and 34 went to the supermarket.
+    Of 251 items delivered, 145 were sold, 42 were thrown out and 64 are on the
+    shelf.
+
+    Your profit so far: $68.20, after $0.00 in wages.
+    Had you changed nothing: $72.60.
+    People have started writing their lists with your shelves in mind.
+    """
+  expect replay(transcript, seed: 8) == transcript
+}
+
+test "a spring that suits the whole neighborhood earns the best closing line" {
+  transcript = """
+    > shelf bread 9 tortillas 3 pasta 0 noodles 5 rice 2 potatoes 4 eggs 5 butter 5 margarine 0 cheddar 5 feta 5 beef 5 chicken 4 tofu 5 beans 3 tomatoes 10 ketchup 0 onions 11 spinach 13 cabbage 2
+    bread: 9 inches, room for 18, 11 a week on order.
+    tortillas: 3 inches, room for 9, none on order yet.
+    pasta: no shelf, and none on order.
+    noodles: 5 inches, room for 15, none on order yet.
+    rice: 2 inches, room for 6, 6 a week on order.
+    potatoes: 4 inches, room for 8, 4 a week on order.
+    eggs: 5 inches, room for 10, 7 a week on order.
+    butter: 5 inches, room for 20, 4 a week on order.
+    margarine: no shelf, and none on order.
+    cheddar: 5 inches, room for 20, 15 a week on order.
+    feta: 5 inches, room for 20, none on order yet.
+    beef: 5 inches, room for 10, 4 a week on order.
+    chicken: 4 inches, room for 8, 8 a week on order.
+    tofu: 5 inches, room for 15, none on order yet.
+    beans: 3 inches, room for 12, 5 a week on order.
+    tomatoes: 10 inches, room for 20, 6 a week on order.
+    ketchup: no shelf, and none on order.
+    onions: 11 inches, room for 44, 20 a week on order.
+    spinach: 13 inches, room for 26, none on order yet.
+    cabbage: 2 inches, room for 4, 4 a week on order.
+    Free shelf: 0 of 96 inches.
+    > keep bread 18 tortillas 9 noodles 15 rice 6 potatoes 8 eggs 10 butter 20 cheddar 20 feta 20 beef 10 chicken 8 tofu 15 beans 12 tomatoes 20 onions 44 spinach 26 cabbage 4
+    bread: 9 inches, room for 18, kept at 18. The next van brings 18.
+    tortillas: 3 inches, room for 9, kept at 9. The next van brings 9.
+    noodles: 5 inches, room for 15, kept at 15. The next van brings 15.
+    rice: 2 inches, room for 6, kept at 6. The next van brings 6.
+    potatoes: 4 inches, room for 8, kept at 8. The next van brings 8.
+    eggs: 5 inches, room for 10, kept at 10. The next van brings 10.
+    butter: 5 inches, room for 20, kept at 20. The next van brings 20.
+    cheddar: 5 inches, room for 20, kept at 20. The next van brings 20.
+    feta: 5 inches, room for 20, kept at 20. The next van brings 20.
+    beef: 5 inches, room for 10, kept at 10. The next van brings 10.
+    chicken: 4 inches, room for 8, kept at 8. The next van brings 8.
+    tofu: 5 inches, room for 15, kept at 15. The next van brings 15.
+    beans: 3 inches, room for 12, kept at 12. The next van brings 12.
+    tomatoes: 10 inches, room for 20, kept at 20. The next van brings 20.
+    onions: 11 inches, room for 44, kept at 44. The next van brings 44.
+    spinach: 13 inches, room for 26, kept at 26. The next van brings 26.
+    cabbage: 2 inches, room for 4, kept at 4. The next van brings 4.
+    Free shelf: 0 of 96 inches.
+    > open 13
+    THE REGISTER, weeks 1 to 13
+      onions     476  $618.80        beans      114  $148.20
+      spinach    291  $785.70        beef       113  $734.50
+      butter     236  $849.60        eggs       109  $348.80
+      tomatoes   230  $667.00        tortillas  100  $260.00
+      bread      209  $543.40        chicken     88  $484.00
+      cheddar    203  $730.80        potatoes    82  $180.40
+      feta       191  $802.20        rice        72  $158.40
+      noodles    184  $404.80        cabbage     46   $69.00
+      tofu       173  $553.60
+    Thrown out: 47 spinach, 30 tomatoes, 25 bread, 17 beef and 16 chicken.
+    Takings $8,339.20, less goods $3,763.60, waste $220.30 and rent $1,170.00.
+    Profit: $3,185.30
+
+    Kept       Level  Delivered  Sold  Thrown out  Weeks sold out
+    bread         18        234   209          25               4
+    tortillas      9        100   100           0               6
+    noodles       15        184   184           0               9
+    rice           6         72    72           0              10
+    potatoes       8         82    82           0               2
+    eggs          10        113   109           0               5
+    butter        20        236   236           0               6
+    cheddar       20        204   203           0               0
+    feta          20        196   191           0               1
+    beef          10        130   113          17               7
+    chicken        8        104    88          16               5
+    tofu          15        173   173           0               3
+    beans         12        116   114           0               1
+    tomatoes      20        260   230          30               6
+    onions        44        476   476           0               1
+    spinach       26        338   291          47               2
+    cabbage        4         46    46           0               9
+
+    About 27 of the 30 households came in each week.
+    > quit
+    You hang up your apron.
+
+    THE YEAR'S REPORT, after 13 weeks
+               Came in        Got    Bought a     Went   Gave up   Sold as a
+    Good           for  Sold   it  substitute  without  the meal  substitute
+    onions         512   476  476           0        0        36           0
+    spinach        320   291  291           0        2        27           0
+    butter         262   236  236           0        0        26           0
+    tomatoes       251   230  230           0        0        21           0
+    bread          228   209  208           0        1        19           1
+    cheddar        224   203  203           0        0        21           0
+    feta           209   191  191           0        0        18           0
+    noodles        197   184  174           5        0        18          10
+    tofu           181   173  165           0        0        16           8
+    beans          130   114  114           0        0        16           0
+    eggs           121   109  109           0        0        12           0
+    tortillas      120   100  100           9        1        10           0
+    beef           117   113  113           0        1         3           0
+    chicken        102    88   88           8        1         5           0
+    potatoes        90    82   82           0        0         8           0
+    rice            64    72   59           3        0         2          13
+    cabbage         58    46   46           0       11         1           0
+    pasta            7     0    0           7        0         0           0
+    ketchup          3     0    0           0        3         0           0
+    margarine        0     0    0           0        0         0           0
+
+    The register flattered rice: you sold 72, but people came in for 64.
+    The register hid tortillas: people came in for 120, but you sold 100.
+    The meal most often abandoned was a stir-fry (14 times).
+
+    Of 967 meals in the neighborhood, you supplied 737 just as planned, 51 were
+    made with what you had, 69 were abandoned and 110 went to the supermarket.
+    Of 3,064 items delivered, 2,917 were sold, 135 were thrown out and 12 are on
+    the shelf.
+
+    Your profit so far: $3,185.30, after $0.00 in wages.
+    Had you changed nothing: $616.00.
+    The supermarket has sent someone to take notes.
+    """
+  expect replay(transcript, seed: 9) == transcript
+}
