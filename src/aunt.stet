@@ -32,9 +32,10 @@ pub fn plan_for(seed: Int) -> Plan {
   var plan = Plan.empty(), shop = Shop.new(seed)
   {
     plan.share_shelf(Good.all.map(good => (good, shelf_share(good))))
-    plan.set_orders(Good.all.map(good => (good, plan.capacity(good))))
+    plan.set_figures(:fixed, Good.all.map(good => (good, plan.capacity(good))))
     for _ in 0..weeks_watched { shop.run_week(plan) }
-    plan.set_orders(Good.all.map(good => (good, shop.stock.bin(good).sold.ceil_div(weeks_watched))))
+    orders = Good.all.map(good => (good, Size(shop.stock.bin(good).sold.ceil_div(weeks_watched))))
+    plan.set_figures(:fixed, orders)
   } catch _ {
     panic("her shares fit the shelf, and a week can't sell more than they hold")
   }

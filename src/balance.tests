@@ -26,7 +26,7 @@ fn plan_for_demand(expected: [F64], shop: Shop) -> Plan {
     // Leftovers, beyond half a week's worth, are used up over the turn.
     order =
       wanted - (shop.stock.bin(good).on_shelf() - wanted / 2).clamp(0, wanted) / weeks_per_turn
-    plan.set_orders([(good, min(order, plan.capacity(good)))])
+    plan.set_figures(:fixed, [(good, min(order, plan.capacity(good)))])
   }
 
   plan

@@ -235,7 +235,7 @@ test "the shop's record bears out every sentence that a customer says" (
   var shop = Shop.new(seed), plan = aunt.plan_for(seed)
   if stocks_everything {
     plan.share_shelf(Good.all.map(good => (good, if good.per_inch == 2 { 6 } else { 4 })))
-    plan.set_orders(Good.all.map(good => (good, plan.capacity(good))))
+    plan.set_figures(:fixed, Good.all.map(good => (good, plan.capacity(good))))
   }
 
   for _ in 0..week { shop.run_week(plan) }

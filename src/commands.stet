@@ -1,12 +1,11 @@
 // Reads what the player types.
 import ./goods { Good }
-import ./plan { Inches, shelf_inches }
+import ./plan { Inches, Supply, shelf_inches }
 
 pub type Command =
   | show_shelf
   | share_shelf(List<(Good, Inches)>)
-  | order(List<(Good, Size)>)
-  | keep(List<(Good, Size)>)
+  | set_figures(Supply, List<(Good, Size)>)
   | open(weeks: Size)
   | register(weeks: Size?)
   | chat
@@ -72,8 +71,8 @@ pub fn parse(line: Str) -> Command? {
     [] => none
     ["shelf"] | ["order"] | ["keep"] => :show_shelf
     ["shelf", ..] => :share_shelf(parse_shares(words[1..]))
-    ["order", ..] => :order(parse_amounts(words[1..]))
-    ["keep", ..] => :keep(parse_amounts(words[1..]))
+    ["order", ..] => :set_figures(:fixed, parse_amounts(words[1..]))
+    ["keep", ..] => :set_figures(:kept, parse_amounts(words[1..]))
     ["open"] => :open(1)
     ["open", ..] => :open(parse_weeks(words[1..]))
     ["register"] => :register(none)

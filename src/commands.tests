@@ -4,14 +4,14 @@ fn complaint(line: Str) -> Text {
 }
 
 test "case, commas and spacing don't matter, and a good can be shortened" {
-  expect parse("  ORDER Eggs 6,\ttof 0 ") == :order([(:eggs, 6), (:tofu, 0)])
+  expect parse("  ORDER Eggs 6,\ttof 0 ") == :set_figures(:fixed, [(:eggs, 6), (:tofu, 0)])
   expect parse("shelf marg 0 butter 96") == :share_shelf([(:margarine, 0), (:butter, 96)])
   expect parse(" ") is none
 }
 
 test "every good can be named in full" {
   good = each(Good.all)
-  expect parse("order {good.name} 1") == :order([(good, 1)])
+  expect parse("order {good.name} 1") == :set_figures(:fixed, [(good, 1)])
 }
 
 test "a mistake is explained" {
@@ -28,7 +28,7 @@ test "an amount is a whole number" {
 }
 
 test "levels are read as orders are, and refused in the same words" {
-  expect parse("KEEP Pasta 12, ri 0") == :keep([(:pasta, 12), (:rice, 0)])
+  expect parse("KEEP Pasta 12, ri 0") == :set_figures(:kept, [(:pasta, 12), (:rice, 0)])
   rest = each("kale 1", "be 1", "eggs 1 egg 2", "eggs", "eggs -1", "eggs 99999999999999999999")
   expect complaint("keep {rest}") == complaint("order {rest}")
   expect complaint("keep {rest}") != "no complaint"

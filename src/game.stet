@@ -76,7 +76,7 @@ pub fn Game.respond(edit self, line: Str) -> Text {
   // opening makes its cuts final.
   claim identical(@shop, old @shop) or commands.parse(line) returned some(:open(_))
   claim identical(@plan, old @plan)
-    or commands.parse(line) returned some(:share_shelf(_) | :order(_) | :keep(_))
+    or commands.parse(line) returned some(:share_shelf(_) | :set_figures(_, _))
     or (commands.parse(line) returned some(:open(_)) and @plan.has_made_cuts_final(old @plan))
 
   @obey(commands.parse(line) else return "") catch failure {
@@ -106,12 +106,12 @@ fn Game.obey(edit self, command: Command) -> Text {
 
   // Each command changes only its own part of the game.
   claim command is :open(_) or identical(@shop, old @shop)
-  claim command is :share_shelf(_) | :order(_) | :keep(_) | :open(_) or identical(@plan, old @plan)
+  claim command is :share_shelf(_) | :set_figures(_, _) | :open(_) or identical(@plan, old @plan)
   claim command is :chat or identical(@notebook, old @notebook)
   claim command is :quit or @has_quit == old @has_quit
 
   // Only an order, a level or opening changes a chosen figure, or whether a good is kept.
-  claim command is :order(_) | :keep(_) | :open(_) or @plan.has_same_chosen_figures(old @plan)
+  claim command is :set_figures(_, _) | :open(_) or @plan.has_same_chosen_figures(old @plan)
 
   // Opening is never refused. It follows the plan as it stood, and changes no share or figure.
   claim if command is :open(weeks) {
@@ -125,14 +125,9 @@ fn Game.obey(edit self, command: Command) -> Text {
     @plan.has_applied_shares(shares, old @plan)
   }
 
-  claim if command is :order(orders) {
-    fails == orders.any(order => order.1 > (old @plan).capacity(order.0))
-      and (fails or @plan.has_applied_figures(:fixed, orders, old @plan))
-  }
-
-  claim if command is :keep(levels) {
-    fails == levels.any(level => level.1 > (old @plan).capacity(level.0))
-      and (fails or @plan.has_applied_figures(:kept, levels, old @plan))
+  claim if command is :set_figures(supply, figures) {
+    fails == figures.any(figure => figure.1 > (old @plan).capacity(figure.0))
+      and (fails or @plan.has_applied_figures(supply, figures, old @plan))
   }
 
   match command {
@@ -141,13 +136,9 @@ fn Game.obey(edit self, command: Command) -> Text {
       @plan.share_shelf(shares)
       shelf_view.changes(@plan, @shop.stock, shares.map(share => share.0))
     }
-    :order(orders) => {
-      @plan.set_orders(orders)
-      shelf_view.changes(@plan, @shop.stock, orders.map(order => order.0))
-    }
-    :keep(levels) => {
-      @plan.set_levels(levels)
-      shelf_view.changes(@plan, @shop.stock, levels.map(level => level.0))
+    :set_figures(supply, figures) => {
+      @plan.set_figures(supply, figures)
+      shelf_view.changes(@plan, @shop.stock, figures.map(figure => figure.0))
     }
     :open(weeks) => @open(weeks)
     :register(weeks) => @show_register(weeks else weeks_in_year)
@@ -260,7 +251,7 @@ fn explain(refusal: Refusal) -> Text {
   match refusal {
     :shelf_too_short(inches) =>
       "That's {inches.with_noun("inch", "inches")} more than you have. Take some from another good."
-    :order_too_large(good, capacity) =>
+    :figure_too_large(good, capacity) =>
       "There's room for {capacity} {good.name}. Give it more shelf before you order more."
   }
 }

@@ -1,4 +1,5 @@
-// The player's decisions: how the shelf is shared out, and what's ordered each week.
+// The player's decisions: each good's share of the shelf, and its figure, which is either a fixed
+// weekly order or a level that the good is kept at.
 import ./goods { Good, good_count }
 import ./stock { Stock }
 
@@ -16,7 +17,7 @@ pub type Plan { slots: [Slot; good_count] }
   // No more shelf is shared out than there is.
   claim @slots.sum(slot => slot.inches) <= shelf_inches
 
-pub type Refusal = shelf_too_short(by_inches: Int) | order_too_large(Good, capacity: Int)
+pub type Refusal = shelf_too_short(by_inches: Int) | figure_too_large(Good, capacity: Int)
 
 pub fn Plan.empty() -> Plan { Plan { slots: [Slot {}; good_count] } }
 
@@ -119,13 +120,14 @@ pub spec fn Plan.has_applied_figures(
   }
 }
 
-fn Plan.set_figures(edit self, supply: Supply, figures: [(Good, Size)]) {
+// Gives these goods fixed orders or levels, as `supply` says. If one doesn't fit, none is set.
+pub fn Plan.set_figures(edit self, supply: Supply, figures: [(Good, Size)]) {
   claim if fails { identical(self, old self) }
   claim fails == figures.any(figure => figure.1 > (old self).capacity(figure.0))
   claim if succeeds { @has_applied_figures(supply, figures, old self) }
 
   for (good, count) in figures {
-    if count > @capacity(good) { fail Refusal.order_too_large(good, @capacity(good)) }
+    if count > @capacity(good) { fail Refusal.figure_too_large(good, @capacity(good)) }
   }
 
   for (good, count) in figures {
@@ -133,10 +135,6 @@ fn Plan.set_figures(edit self, supply: Supply, figures: [(Good, Size)]) {
     @slots[Int(good)].chosen_figure = count
   }
 }
-
-pub fn Plan.set_orders(edit self, orders: [(Good, Size)]) { @set_figures(:fixed, orders) }
-
-pub fn Plan.set_levels(edit self, levels: [(Good, Size)]) { @set_figures(:kept, levels) }
 
 // No share, supply or figure has changed, and each figure has become the chosen one.
 pub spec fn Plan.has_made_cuts_final(self, earlier: Plan) -> Bool {

@@ -15,15 +15,15 @@ test "one good can take what another gives up, in either order" {
 test "an order has to fit its shelf, or none of the orders change" {
   var plan = Plan.empty()
   plan.share_shelf([(:rice, 2), (:eggs, 2)])
-  plan.set_orders([(:rice, 6)])
-  expect plan.set_orders([(:rice, 1), (:eggs, 5)]) fails :order_too_large(:eggs, 4)
+  plan.set_figures(:fixed, [(:rice, 6)])
+  expect plan.set_figures(:fixed, [(:rice, 1), (:eggs, 5)]) fails :figure_too_large(:eggs, 4)
   expect (plan.figure(:rice), plan.figure(:eggs)) == (6, 0)
 }
 
 test "an order is cut when its shelf shrinks, and grows back as far as what was chosen" {
   var plan = Plan.empty()
   plan.share_shelf([(:rice, 4)])
-  plan.set_orders([(:rice, 10)])
+  plan.set_figures(:fixed, [(:rice, 10)])
   for (inches, order) in [(2, 6), (0, 0), (3, 9), (4, 10), (96, 10)] {
     plan.share_shelf([(:rice, Inches(inches))])
     expect plan.figure(:rice) == order
@@ -33,7 +33,7 @@ test "an order is cut when its shelf shrinks, and grows back as far as what was 
 test "an order doesn't grow back once its cut is final" {
   var plan = Plan.empty()
   plan.share_shelf([(:rice, 4)])
-  plan.set_orders([(:rice, 10)])
+  plan.set_figures(:fixed, [(:rice, 10)])
   plan.share_shelf([(:rice, 2)])
   plan.make_cuts_final()
   expect plan.figure(:rice) == 6
@@ -46,9 +46,9 @@ test "a kept good's order is its level less its leftovers, and never below 0" {
   var plan = Plan.empty(), stock = Stock.new()
   plan.share_shelf([(:rice, 4)])
   stock.deliver(:rice, left, week: 1, capacity: 12)
-  plan.set_levels([(:rice, 10)])
+  plan.set_figures(:kept, [(:rice, 10)])
   expect plan.order(:rice, stock) == order
-  plan.set_orders([(:rice, 9)])
+  plan.set_figures(:fixed, [(:rice, 9)])
   expect plan.order(:rice, stock) == 9
 }
 
@@ -56,14 +56,14 @@ test "a level has to fit its shelf, or no good becomes kept" {
   var plan = Plan.empty()
   plan.share_shelf([(:rice, 2), (:eggs, 2)])
   before = copy plan
-  expect plan.set_levels([(:rice, 6), (:eggs, 5)]) fails :order_too_large(:eggs, 4)
+  expect plan.set_figures(:kept, [(:rice, 6), (:eggs, 5)]) fails :figure_too_large(:eggs, 4)
   expect plan == before
 }
 
 test "a good stays kept with no shelf, even once the cut is final" {
   var plan = Plan.empty()
   plan.share_shelf([(:rice, 4)])
-  plan.set_levels([(:rice, 10)])
+  plan.set_figures(:kept, [(:rice, 10)])
   plan.share_shelf([(:rice, 0)])
   plan.make_cuts_final()
   plan.share_shelf([(:rice, 4)])

@@ -119,7 +119,7 @@ test "the sentence names just the meals that no other outdid, in the cookbook's 
 test "the verdict goes by the share of all the neighborhood's meals that went as planned" {
   var plan = Plan.empty()
   plan.share_shelf(Good.all.map(good => (good, if good.per_inch == 2 { 6 } else { 4 })))
-  plan.set_orders(Good.all.map(good => (good, plan.capacity(good))))
+  plan.set_figures(:fixed, Good.all.map(good => (good, plan.capacity(good))))
   report = so_far(Shop.after_weeks(each(1, 2, 3), plan, 52), wages: 0, unchanged_profit: 0)
   [meals, as_planned, ..] = numbers_after(report, "\n\nOf ") else panic("five figures")
   expect report.ends_with(verdict(100 * as_planned / meals, has_chatted: false))
@@ -217,7 +217,7 @@ test "in a nearly empty shop's report, each word agrees with its count" (
 ) {
   var plan = Plan.empty()
   plan.share_shelf(Good.all.map(good => (good, 2)))
-  for (good, count) in orders { plan.set_orders([(good, count)]) }
+  for (good, count) in orders { plan.set_figures(:fixed, [(good, count)]) }
   report = so_far(Shop.after_weeks(seed, plan, each(1, 2)), wages: 0, unchanged_profit: 0)
   (_, some(under_table)) = report.cut_text("\n\n") else panic("a blank line follows the table")
   expect_words_to_agree_with_counts("{report.lines()[0]}\n{under_table}")

@@ -3,7 +3,7 @@
 fn tofu_shop(order: Size) -> (Plan, Stock) {
   var plan = Plan.empty(), stock = Stock.new()
   plan.share_shelf([(:tofu, 4)])
-  plan.set_orders([(:tofu, order)])
+  plan.set_figures(:fixed, [(:tofu, order)])
   stock.deliver(:tofu, 8, week: 1, capacity: 12)
   stock.sell(:tofu)
   (plan, stock)
@@ -37,7 +37,7 @@ test "a change brings a warning only if the leftovers and the order won't fit to
 
 test "while a good is kept, its level has a column, and its order is what the next van brings" {
   var (plan, stock) = tofu_shop(order: 10)
-  plan.set_levels([(:tofu, 9), (:feta, 0)])
+  plan.set_figures(:kept, [(:tofu, 9), (:feta, 0)])
   shelf = whole_shelf(plan, stock)
   expect shelf.lines().filter(line => not line.ends_with(" 0      -")).join("\n") == """
     Good        Cost  Price  Keeps  Per inch  Inches  Holds  On shelf  Order  Level
@@ -49,7 +49,7 @@ test "while a good is kept, its level has a column, and its order is what the ne
 
 test "a kept good brings a warning only if its leftovers no longer fit" {
   var (plan, stock) = tofu_shop(order: 10)
-  plan.set_levels([(:tofu, 12)])
+  plan.set_figures(:kept, [(:tofu, 12)])
   expect changes(plan, stock, [:tofu]) == """
     tofu: 4 inches, room for 12, kept at 12. The next van brings 5.
     Free shelf: 92 of 96 inches.

@@ -5,13 +5,13 @@ import ./shopping { Pick }
 fn full_shelves(shares: [(Good, Inches)]) -> Plan {
   var plan = Plan.empty()
   plan.share_shelf(shares)
-  plan.set_orders(Good.all.map(good => (good, plan.capacity(good))))
+  plan.set_figures(:fixed, Good.all.map(good => (good, plan.capacity(good))))
   plan
 }
 
 fn kept_full(shares: [(Good, Inches)]) -> Plan {
   var plan = full_shelves(shares)
-  plan.set_levels(Good.all.map(good => (good, plan.capacity(good))))
+  plan.set_figures(:kept, Good.all.map(good => (good, plan.capacity(good))))
   plan
 }
 
@@ -137,8 +137,8 @@ test "the shop agrees with a slow model" (seed: Int, steps: List<Step>) {
   for step in steps.first_items(40) + [Step.run_week] {
     match step {
       :share(good, inches) => plan.share_shelf([(good, inches)]) catch :shelf_too_short(_) {}
-      :order(good, count) => plan.set_orders([(good, min(count, plan.capacity(good)))])
-      :keep(good, level) => plan.set_levels([(good, min(level, plan.capacity(good)))])
+      :order(good, count) => plan.set_figures(:fixed, [(good, min(count, plan.capacity(good)))])
+      :keep(good, level) => plan.set_figures(:kept, [(good, min(level, plan.capacity(good)))])
       :run_week => {
         shop.run_week(plan)
         model.run_week(plan)
