@@ -3,9 +3,10 @@ import ./aunt
 import ./calendar { Week, season_of, weeks_in_year }
 import ./chat { NoChat, Notebook, hourly_wage }
 import ./commands { Command, Mistake }
+import ./cooking_show { CookingShowNews }
 import ./goods { Good }
 import ./levels_view
-import ./neighborhood { CrazeNews, household_count }
+import ./neighborhood { household_count }
 import ./notes_view
 import ./plan { Plan, Refusal }
 import ./prose { dollars }
@@ -161,10 +162,11 @@ fn Game.open(edit self, weeks: Size) -> Text {
 
   // There's word of the show exactly when it was on in one of the weeks just opened.
   claim (street_talk called) == any week: Week {
-    (old @shop).weeks_done() < week <= @shop.weeks_done() and @shop.neighborhood.craze.is_on(week)
+    (old @shop).weeks_done() < week <= @shop.weeks_done()
+      and @shop.neighborhood.cooking_show.is_on(week)
   }
 
-  claim (street_talk(:still_on) called) == @shop.neighborhood.craze.is_on(@shop.weeks_done())
+  claim (street_talk(:still_on) called) == @shop.neighborhood.cooking_show.is_on(@shop.weeks_done())
 
   @plan.make_cuts_final()
   first_week = @shop.weeks_done() + 1
@@ -180,7 +182,7 @@ fn Game.open(edit self, weeks: Size) -> Text {
   var reply = register.tape(books)
   if levels_view.kept_goods(@plan, books) is some(kept) { reply.add("\n\n{kept}") }
   reply.add("\n\n{footfall(@shop.visits - earlier_visits, weeks_open)}")
-  if @shop.neighborhood.craze.news(first_week, @shop.weeks_done()) is some(news) {
+  if @shop.neighborhood.cooking_show.news(first_week, @shop.weeks_done()) is some(news) {
     reply.add("\n{street_talk(news)}")
   }
 
@@ -242,7 +244,7 @@ fn footfall(visits: Int, weeks: Int) -> Text {
   "About {(visits + weeks / 2) / weeks} of the {household_count} households came in each week."
 }
 
-table street_talk(news: CrazeNews) -> Str {
+table street_talk(news: CookingShowNews) -> Str {
   :still_on => "Out on the street, everyone is talking about a dish from a cooking show."
   :over     => "For a while, everyone was talking about a dish from a cooking show."
 }

@@ -132,9 +132,9 @@ test "whoever is named in a chat speaks of their own meals, and their own habits
   expect all_words.contains("go to the supermarket") and all_words.contains("hardly shop")
 }
 
-test "word of a craze gets around only while it lasts" {
+test "a single open says that everyone is talking only in a week of the show" {
   var game = Game.new(1)
-  first = game.shop.neighborhood.craze.first_week
+  first = game.shop.neighborhood.cooking_show.first_week
   for week in 1..=52 {
     expect game.respond("open").contains("everyone is talking") == (first <= week < first + 8)
   }
@@ -143,7 +143,7 @@ test "word of a craze gets around only while it lasts" {
 // Opens for that many weeks, and checks all that's said between the count of households and the
 // year's report.
 fn expect_word_of_the_show(edit game: Game, weeks: Int) {
-  show = game.shop.neighborhood.craze.first_week
+  show = game.shop.neighborhood.cooking_show.first_week
   first = game.shop.weeks_done() + 1
   last = min(first + weeks - 1, 52)
   expected: List<Text> = if last < show or first > show + 7 {
@@ -163,7 +163,7 @@ fn expect_word_of_the_show(edit game: Game, weeks: Int) {
 
 test "an open that begins or ends at an edge of the show" {
   var game = Game.new(1)
-  show = game.shop.neighborhood.craze.first_week
+  show = game.shop.neighborhood.cooking_show.first_week
   first = show + each(-1, 0, 7, 8)
   last = show + each(-1, 0, 7, 8, 99)
   if first <= last {

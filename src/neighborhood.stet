@@ -2,6 +2,7 @@
 // nothing that the player does can change it.
 import random
 import ./calendar { Season, Week, season_of }
+import ./cooking_show { CookingShow }
 import ./goods { Good }
 import ./meals { Meal, Need, share_no_good }
 
@@ -17,7 +18,6 @@ pub const household_count = names.size
 
 const favorites_per_household = 5
 const refusal_chance = 0.2
-const craze_weeks = 8
 
 // `refuses` has the goods that this household never accepts as a substitute.
 pub data Household { name: Text, favorites: List<Meal>, refuses: List<Good> }
@@ -44,27 +44,6 @@ pub fn Household.needs(self, meal: Meal) -> List<Need> {
   })
 }
 
-// For a few weeks, a cooking show has everyone trying the same dish.
-pub data Craze { meal: Meal, first_week: Int }
-
-pub fn Craze.is_on(self, week: Week) -> Bool { @first_week <= week < @first_week + craze_weeks }
-
-pub type CrazeNews = still_on | over
-
-// What there is to hear of the show after a run of weeks.
-pub fn Craze.news(self, first: Week, last: Week) -> CrazeNews? {
-  require first <= last
-  claim (result is not none) == any week: Week { first <= week <= last and @is_on(week) }
-  claim (result is some(:still_on)) == @is_on(last)
-
-  if @is_on(last) { return :still_on }
-  for week in first..last {
-    if @is_on(week) { return :over }
-  }
-
-  none
-}
-
 // One household's meals for a week. `wanderlust`, from 0 to 99, is how tempted they are to go to
 // the supermarket this time.
 pub data Errand { household: Size, meals: List<Meal>, wanderlust: Int }
@@ -72,7 +51,7 @@ pub data Errand { household: Size, meals: List<Meal>, wanderlust: Int }
 pub type Neighborhood {
   pub readonly seed: Int,
   pub readonly households: List<Household>,
-  pub readonly craze: Craze,
+  pub readonly cooking_show: CookingShow,
 }
 
 // Draws different meals, each with a chance in proportion to its weight.
@@ -103,8 +82,8 @@ pub fn Neighborhood.new(seed: Int) -> Neighborhood {
     households.push(Household { name, favorites, refuses })
   }
 
-  craze = Craze { meal: ranking[ranking.size - 1], first_week: rng.between(16, 40) }
-  Neighborhood { seed, households, craze }
+  cooking_show = CookingShow { dish: ranking[ranking.size - 1], first_week: rng.between(16, 40) }
+  Neighborhood { seed, households, cooking_show }
 }
 
 fn seasonal_appeal(meal: Meal, season: Season) -> F64 {
@@ -115,7 +94,7 @@ fn seasonal_appeal(meal: Meal, season: Season) -> F64 {
 }
 
 fn Neighborhood.appeal(self, meal: Meal, household: Household, week: Week) -> F64 {
-  if meal == @craze.meal and @craze.is_on(week) { return 8.0 }
+  if meal == @cooking_show.dish and @cooking_show.is_on(week) { return 8.0 }
   if household.favorites.has(meal) { seasonal_appeal(meal, season_of(week)) } else { 0.0 }
 }
 

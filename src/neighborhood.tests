@@ -18,14 +18,14 @@ test "seeds and weeks differ" {
 
 test "each household sets out once, with a few meals that it likes" (seed: Int, week: Week) {
   neighborhood = Neighborhood.new(seed)
-  craze = neighborhood.craze
+  cooking_show = neighborhood.cooking_show
   errands = neighborhood.errands(week)
   expect errands.map(errand => errand.household).sorted() == List.filled_by(30, at => at)
   for errand in errands {
     favorites = neighborhood.households[errand.household].favorites
     expect errand.meals.size is 2..=3 and Set.of(errand.meals).size == errand.meals.size
     expect errand.meals.all(
-      meal => favorites.has(meal) or (meal == craze.meal and craze.is_on(week))
+      meal => favorites.has(meal) or (meal == cooking_show.dish and cooking_show.is_on(week))
     )
   }
 }
@@ -46,10 +46,10 @@ test "stew is for winter" {
   expect winter > 2 * summer
 }
 
-test "a craze makes a rare dish popular, and then passes" {
+test "the cooking show makes a rare dish popular, and then passes" {
   neighborhood = Neighborhood.new(each(1..=5))
-  Craze { meal, first_week } = neighborhood.craze
-  during = neighborhood.times_planned(meal, first_week, first_week + 3)
-  expect during > 5 * neighborhood.times_planned(meal, first_week - 4, first_week - 1)
-  expect during > 5 * neighborhood.times_planned(meal, first_week + 8, first_week + 11)
+  CookingShow { dish, first_week } = neighborhood.cooking_show
+  during = neighborhood.times_planned(dish, first_week, first_week + 3)
+  expect during > 5 * neighborhood.times_planned(dish, first_week - 4, first_week - 1)
+  expect during > 5 * neighborhood.times_planned(dish, first_week + 8, first_week + 11)
 }

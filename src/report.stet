@@ -1,10 +1,10 @@
 // The year's report, which sets what sold beside what people came in for. It covers the weeks
 // opened, which may be less than a year.
 import ./calendar { Week }
+import ./cooking_show { CookingShow }
 import ./demand { Demand }
 import ./goods { Good, Usd }
 import ./meals { Meal }
-import ./neighborhood { Craze }
 import ./prose { columns, dollars, listed, paragraph }
 import ./shop { Attempt, Shop }
 import ./stock { Stock }
@@ -87,11 +87,11 @@ fn most_abandoned(attempts: [Attempt]) -> Text? {
 }
 
 // The report tells only what happened, so it says nothing of a show that's still to come.
-fn show_dish(craze: Craze, weeks: Size) -> Text? {
-  claim (result is not none) == any week: Week { week <= weeks and craze.is_on(week) }
+fn show_dish(cooking_show: CookingShow, weeks: Size) -> Text? {
+  claim (result is not none) == any week: Week { week <= weeks and cooking_show.is_on(week) }
 
-  if craze.news(1, weeks) is none { return none }
-  "The cooking show's dish was {craze.meal.title}."
+  if cooking_show.news(1, weeks) is none { return none }
+  "The cooking show's dish was {cooking_show.dish.title}."
 }
 
 data MealCounts { as_planned: Int, made_do: Int, abandoned: Int, at_supermarket: Int }
@@ -155,7 +155,7 @@ pub fn so_far(shop: Shop, wages: Usd, unchanged_profit: Usd) -> Text {
     most_flattered(demands),
     most_hidden(demands, weeks),
     most_abandoned(shop.attempts),
-    show_dish(shop.neighborhood.craze, weeks),
+    show_dish(shop.neighborhood.cooking_show, weeks),
   ]
   meals = count_meals(shop)
   """

@@ -185,7 +185,7 @@ test "the heading and the profit say whether the year is over" {
 }
 
 test "the show's dish is named from the show's first week on, and never before" {
-  expect Shop.new(2).neighborhood.craze == Craze { meal: :tacos, first_week: 30 }
+  expect Shop.new(2).neighborhood.cooking_show == CookingShow { dish: :tacos, first_week: 30 }
   weeks = each(1, 29, 30, 37, 38, 52)
   report = report_after(weeks, seed: 2)
   if weeks < 30 {
