@@ -18,6 +18,8 @@ const forgiveness_per_week_away = 3
 // One meal that a household came in to shop for.
 pub data Attempt { week: Week, household: Size, meal: Meal, outcome: Outcome }
 
+pub fn Attempt.is_abandoned(self) -> Bool { @outcome is :abandoned(_) }
+
 // What each attempt is recorded under: its week, its household and its meal.
 spec fn headings(attempts: [Attempt]) -> [(Week, Size, Meal)] {
   attempts.map(attempt => (attempt.week, attempt.household, attempt.meal))
