@@ -186,7 +186,7 @@ fn Game.open(edit self, weeks: Size) -> Text {
     reply.add("\n{street_talk(news)}")
   }
 
-  if @shop.is_year_over() { reply.add("\n\n{@report_so_far()}") }
+  if @shop.is_year_over() { reply.add("\n\n{@draw_up_report()}") }
   reply
 }
 
@@ -194,17 +194,17 @@ fn Game.quit(edit self) -> Text {
   claim identical(self, Game { ..old self, has_quit: true })
 
   // There's a report exactly when the shop has opened for a week.
-  claim (report.so_far called) == (@shop.weeks_done() > 0)
+  claim (report.draw_up called) == (@shop.weeks_done() > 0)
 
   @has_quit = true
   var reply = "You hang up your apron."
-  if @shop.weeks_done() > 0 { reply.add("\n\n{@report_so_far()}") }
+  if @shop.weeks_done() > 0 { reply.add("\n\n{@draw_up_report()}") }
   reply
 }
 
-fn Game.report_so_far(self) -> Text {
+fn Game.draw_up_report(self) -> Text {
   // The report is of the shop as it stands, beside just as many weeks of Aunt Vera's plan.
-  claim before report.so_far(shop, wages, unchanged_profit) {
+  claim before report.draw_up(shop, wages, unchanged_profit) {
     own_seed = @shop.neighborhood.seed
     identical(shop, @shop)
       and wages == @notebook.wages()
@@ -214,12 +214,12 @@ fn Game.report_so_far(self) -> Text {
 
   seed = @shop.neighborhood.seed
   unchanged = Shop.after_weeks(seed, aunt.plan_for(seed), @shop.weeks_done())
-  report.so_far(@shop, @notebook.wages(), unchanged.books_since(1).profit())
+  report.draw_up(@shop, @notebook.wages(), unchanged.books_since(1).profit())
 }
 
 // A share, an order or a level changes only the plan, so it makes no difference to the report.
 pub proof fn report_ignores_the_plan(game: Game, plan: Plan) {
-  claim Game { ..game, plan }.report_so_far() == game.report_so_far()
+  claim Game { ..game, plan }.draw_up_report() == game.draw_up_report()
 }
 
 fn Game.show_register(self, weeks: Size) -> Text {

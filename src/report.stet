@@ -71,23 +71,23 @@ fn stock_take(stock: Stock) -> Text {
 }
 
 // `unchanged_profit` is what the same weeks would have made with Aunt Vera's plan.
-pub fn so_far(shop: Shop, wages: Usd, unchanged_profit: Usd) -> Text {
+pub fn draw_up(shop: Shop, wages: Usd, unchanged_profit: Usd) -> Text {
   require shop.weeks_done() > 0
 
   // Only a player who has paid for a chat is said to listen.
   claim if result.ends_with("you listen.") { wages > 0 }
 
   weeks = shop.weeks_done()
-  (heading_end, period) = if shop.is_year_over() {
-    ("", "for the year")
+  (heading, profit_label) = if shop.is_year_over() {
+    ("THE YEAR'S REPORT", "Your profit for the year")
   } else {
-    (", after {weeks.with_noun("week")}", "so far")
+    ("THE YEAR'S REPORT, after {weeks.with_noun("week")}", "Your profit so far")
   }
 
   demands = demand.ranked(shop.attempts)
   meals = count_meals(shop)
   """
-    THE YEAR'S REPORT{heading_end}
+    {heading}
     {wants_and_sales(shop, demands)}
 
     {findings.sentences(shop, demands).join("\n")}
@@ -95,7 +95,7 @@ pub fn so_far(shop: Shop, wages: Usd, unchanged_profit: Usd) -> Text {
     {paragraph(meals.summary())}
     {paragraph(stock_take(shop.stock))}
 
-    Your profit {period}: {dollars(shop.books_since(1).profit() - wages)}, after {dollars(wages)} in wages.
+    {profit_label}: {dollars(shop.books_since(1).profit() - wages)}, after {dollars(wages)} in wages.
     Had you changed nothing: {dollars(unchanged_profit)}.
     {verdict(100 * meals.as_planned / meals.total(), has_chatted: wages > 0)}
     """

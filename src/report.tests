@@ -21,7 +21,7 @@ test "the printed figures agree with the stock, the recipes and each other" {
   seed = each(1, 2, 3)
   weeks = each(1, 20, 52)
   shop = Shop.after_weeks(seed, each(aunt.plan_for(seed), Plan.empty()), weeks)
-  report = so_far(shop, wages: 0, unchanged_profit: 0)
+  report = draw_up(shop, wages: 0, unchanged_profit: 0)
   needs = shop.attempts.flat_map(attempt => attempt.meal.recipe())
   picks = baskets(shop).flat_map(basket => basket)
   for good in Good.all {
@@ -71,7 +71,7 @@ test "the verdict goes by the share of all the neighborhood's meals that went as
   var plan = Plan.empty()
   plan.share_shelf(Good.all.map(good => (good, if good.per_inch == 2 { 6 } else { 4 })))
   plan.set_figures(:fixed, Good.all.map(good => (good, plan.capacity(good))))
-  report = so_far(Shop.after_weeks(each(1, 2, 3), plan, 52), wages: 0, unchanged_profit: 0)
+  report = draw_up(Shop.after_weeks(each(1, 2, 3), plan, 52), wages: 0, unchanged_profit: 0)
   [meals, as_planned, ..] = numbers_after(report, "\n\nOf ") else panic("five figures")
   expect report.ends_with(verdict(100 * as_planned / meals, has_chatted: false))
   expect not report.ends_with(verdict(0, has_chatted: false))
@@ -91,7 +91,7 @@ test "a chat changes only the middle verdict" {
 }
 
 fn report_after(weeks: Size, seed: Int) -> Text {
-  so_far(Shop.after_weeks(seed, aunt.plan_for(seed), weeks), wages: 0, unchanged_profit: 0)
+  draw_up(Shop.after_weeks(seed, aunt.plan_for(seed), weeks), wages: 0, unchanged_profit: 0)
 }
 
 test "the heading and the profit say whether the year is over" {
@@ -141,7 +141,7 @@ test "in a nearly empty shop's report, each word agrees with its count" (
   var plan = Plan.empty()
   plan.share_shelf(Good.all.map(good => (good, 2)))
   for (good, count) in orders { plan.set_figures(:fixed, [(good, count)]) }
-  report = so_far(Shop.after_weeks(seed, plan, each(1, 2)), wages: 0, unchanged_profit: 0)
+  report = draw_up(Shop.after_weeks(seed, plan, each(1, 2)), wages: 0, unchanged_profit: 0)
   (_, some(under_table)) = report.cut_text("\n\n") else panic("a blank line follows the table")
   expect_words_to_agree_with_counts("{report.lines()[0]}\n{under_table}")
 }
