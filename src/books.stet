@@ -8,6 +8,8 @@ const weekly_rent: Usd = 90
 // A run of whole weeks, and the stock at each end of it.
 pub data Period { first_week: Int, last_week: Int, before: Stock, after: Stock }
 
+pub fn Period.weeks(self) -> Int { @last_week - @first_week + 1 }
+
 pub fn Period.delivered(self, good: Good) -> Int {
   @after.bin(good).delivered - @before.bin(good).delivered
 }
@@ -29,7 +31,7 @@ pub fn Period.cost_of_sales(self) -> Usd { Good.all.sum(good => good.cost * @sol
 
 pub fn Period.waste(self) -> Usd { Good.all.sum(good => good.cost * @thrown_out(good)) }
 
-pub fn Period.rent(self) -> Usd { weekly_rent * (@last_week - @first_week + 1) }
+pub fn Period.rent(self) -> Usd { weekly_rent * @weeks() }
 
 // What's still on the shelf is worth what it cost, so it's neither a gain nor a loss.
 pub fn Period.profit(self) -> Usd { @takings() - @cost_of_sales() - @waste() - @rent() }

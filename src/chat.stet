@@ -1,6 +1,6 @@
 // An hour on the doorstep, where customers say what they really came in for.
 import ./goods { Good, Usd }
-import ./prose { listed, paragraph }
+import ./prose { dollars, listed, paragraph }
 import ./shop { Attempt, Goodwill, Shop }
 
 pub const hourly_wage: Usd = 8  // for someone to mind the till
@@ -114,10 +114,16 @@ fn parting_words(goodwill: Goodwill, weeks_here: Int, weeks_away: Int) -> Str {
   }
 }
 
-pub fn Story.told(self, shop: Shop) -> Text {
+fn Story.told(self, shop: Shop) -> Text {
   name = shop.neighborhood.households[@household].name
   weeks = min(@week, weeks_in_a_habit)
   weeks_here = shop.visits_since(@week - weeks + 1, @household)
   parting = parting_words(shop.goodwill[@household], weeks_here, weeks_away: weeks - weeks_here)
   paragraph("{name}: \"{describe(@attempts)}{parting}\"", indent: "    ")
+}
+
+// The reply to a chat that was accepted.
+pub fn tell_stories(stories: [Story], shop: Shop) -> Text {
+  speeches = stories.map(story => story.told(shop))
+  "You pay {dollars(hourly_wage)} to have the till minded, and step outside.\n{speeches.join("\n")}"
 }

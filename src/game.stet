@@ -1,36 +1,17 @@
-// One year in the shop: takes each line that the player types, and returns the reply.
+// One year in the shop: takes each line that the player types, and returns the reply. This
+// module decides what happens, and leaves the wording to others.
 import ./aunt
-import ./calendar { Week, season_of, weeks_in_year }
-import ./chat { NoChat, Notebook, hourly_wage }
+import ./calendar { Week, weeks_in_year }
+import ./chat { NoChat, Notebook }
 import ./commands { Command, Mistake }
-import ./cooking_show { CookingShowNews }
+import ./game_view
 import ./goods { Good }
-import ./levels_view
-import ./neighborhood { household_count }
 import ./notes_view
 import ./plan { Plan, Refusal }
-import ./prose { dollars }
 import ./register
 import ./report
 import ./shelf_view
 import ./shop { Shop }
-
-const help = """
-    shelf                   look over the shelf, the prices and your orders
-    shelf tofu 3 pasta 4    give goods so many inches of shelf
-    order tofu 6 pasta 0    order so many a week, until you say otherwise
-    keep pasta 12 rice 8    have the van top goods up to so many each week
-    open, or open 4         open the shop for a week, or for several
-    register, register 4    see what sold all year, or in the last few weeks
-    chat                    spend an hour with last week's customers, for ${hourly_wage.to_int(:down)}
-    notes, notes 4          add up what you've heard all year, or lately
-    recipes                 see what goes into each meal
-    help                    show this list
-    quit                    give up the shop
-
-  The van comes as each week starts. There's no back room, so if a delivery
-  doesn't fit, the oldest stock is thrown out. So is anything that spoils.
-  """
 
 pub type Game { shop: Shop, plan: Plan, notebook: Notebook, has_quit: Bool = false }
   // Nothing changes the neighborhood, or rewrites the shop's record.
@@ -47,24 +28,12 @@ pub fn Game.new(seed: Int) -> Game {
 
 pub fn Game.is_over(self) -> Bool { @has_quit or @shop.is_year_over() }
 
-pub fn Game.welcome(self) -> Text {
-  """
-    THE CORNER GROCERY (seed {@shop.neighborhood.seed})
-
-    Aunt Vera has retired, and left you eight feet of shelf and her standing order.
-    "Just stock what sells," she says. "The register never lies." It's true that
-    nobody ever complains. Still, a lot of them seem to go to the supermarket.
-    You have one year.
-
-    {help}
-    """
-}
+pub fn Game.welcome(self) -> Text { game_view.welcome(@shop.neighborhood.seed) }
 
 pub fn Game.prompt(self) -> Text {
   require not @is_over()
 
-  week = @shop.weeks_done() + 1
-  "-- Week {week} of {weeks_in_year}, {season_of(week).name}. What now?"
+  game_view.prompt(@shop.weeks_done() + 1)
 }
 
 pub fn Game.respond(edit self, line: Str) -> Text {
@@ -84,7 +53,7 @@ pub fn Game.respond(edit self, line: Str) -> Text {
     match failure {
       Mistake(mistake) => mistake.message
       NoChat(reason) => reason.message
-      Refusal(refusal) => explain(refusal)
+      Refusal(refusal) => shelf_view.explain_refusal(refusal)
     }
   }
 }
@@ -143,10 +112,10 @@ fn Game.obey(edit self, command: Command) -> Text {
     }
     :open(weeks) => @open(weeks)
     :register(weeks) => @show_register(weeks else weeks_in_year)
-    :chat => @chat()
+    :chat => chat.tell_stories(@notebook.chat(@shop), @shop)
     :notes(weeks) => @show_notes(weeks else weeks_in_year)
     :recipes => notes_view.cookbook()
-    :help => help
+    :help => game_view.help
     :quit => @quit()
   }
 }
@@ -161,16 +130,17 @@ fn Game.open(edit self, weeks: Size) -> Text {
     and identical(@shop, later)
 
   // There's word of the show exactly when it was on in one of the weeks just opened.
-  claim (street_talk called) == any week: Week {
+  claim (game_view.street_talk called) == any week: Week {
     (old @shop).weeks_done() < week <= @shop.weeks_done()
       and @shop.neighborhood.cooking_show.is_on(week)
   }
 
-  claim (street_talk(:still_on) called) == @shop.neighborhood.cooking_show.is_on(@shop.weeks_done())
+  claim (game_view.street_talk(:still_on) called)
+    == @shop.neighborhood.cooking_show.is_on(@shop.weeks_done())
 
-  @plan.make_cuts_final()
   first_week = @shop.weeks_done() + 1
   earlier_visits = @shop.visits
+  @plan.make_cuts_final()
   weeks_open = min(weeks, weeks_in_year - @shop.weeks_done())
   for done in 0..weeks_open {
     invariant (old @shop).weeks_later(done, @plan) is some(later) and identical(@shop, later)
@@ -179,15 +149,9 @@ fn Game.open(edit self, weeks: Size) -> Text {
   }
 
   books = @shop.books_since(first_week)
-  var reply = register.tape(books)
-  if levels_view.kept_goods(@plan, books) is some(kept) { reply.add("\n\n{kept}") }
-  reply.add("\n\n{footfall(@shop.visits - earlier_visits, weeks_open)}")
-  if @shop.neighborhood.cooking_show.news(first_week, @shop.weeks_done()) is some(news) {
-    reply.add("\n{street_talk(news)}")
-  }
-
-  if @shop.is_year_over() { reply.add("\n\n{@draw_up_report()}") }
-  reply
+  news = @shop.neighborhood.cooking_show.news(first_week, @shop.weeks_done())
+  reply = game_view.weeks_opened(books, @plan, @shop.visits - earlier_visits, news)
+  if @shop.is_year_over() { game_view.with_report(reply, @draw_up_report()) } else { reply }
 }
 
 fn Game.quit(edit self) -> Text {
@@ -197,9 +161,8 @@ fn Game.quit(edit self) -> Text {
   claim (report.draw_up called) == (@shop.weeks_done() > 0)
 
   @has_quit = true
-  var reply = "You hang up your apron."
-  if @shop.weeks_done() > 0 { reply.add("\n\n{@draw_up_report()}") }
-  reply
+  if @shop.weeks_done() == 0 { return game_view.farewell }
+  game_view.with_report(game_view.farewell, @draw_up_report())
 }
 
 fn Game.draw_up_report(self) -> Text {
@@ -223,37 +186,10 @@ pub proof fn report_ignores_the_plan(game: Game, plan: Plan) {
 }
 
 fn Game.show_register(self, weeks: Size) -> Text {
-  if @shop.weeks_done() == 0 { return "The register is empty. Open the shop first." }
+  if @shop.weeks_done() == 0 { return register.no_tape_yet }
   register.tape(@shop.books_since(max(@shop.weeks_done() - weeks + 1, 1)))
-}
-
-fn Game.chat(edit self) -> Text {
-  stories = @notebook.chat(@shop).map(story => story.told(@shop))
-  "You pay {dollars(hourly_wage)} to have the till minded, and step outside.\n{stories.join("\n")}"
 }
 
 fn Game.show_notes(self, weeks: Size) -> Text {
   notes_view.notes(@notebook.stories.filter(story => story.week > @shop.weeks_done() - weeks))
-}
-
-fn footfall(visits: Int, weeks: Int) -> Text {
-  if weeks == 1 {
-    return "{visits} of the {household_count} households came in."
-  }
-
-  "About {(visits + weeks / 2) / weeks} of the {household_count} households came in each week."
-}
-
-table street_talk(news: CookingShowNews) -> Str {
-  :still_on => "Out on the street, everyone is talking about a dish from a cooking show."
-  :over     => "For a while, everyone was talking about a dish from a cooking show."
-}
-
-fn explain(refusal: Refusal) -> Text {
-  match refusal {
-    :shelf_too_short(inches) =>
-      "That's {inches.with_noun("inch", "inches")} more than you have. Take some from another good."
-    :figure_too_large(good, capacity) =>
-      "There's room for {capacity} {good.name}. Give it more shelf before you order more."
-  }
 }

@@ -1,5 +1,6 @@
 import ./goods { Good }
 import ./meals { Meal }
+import ./prose { dollars }
 import ./shop { Attempt }
 
 test "changes to the shelf and the orders are confirmed" {
@@ -280,7 +281,6 @@ test "you see how many households came in" {
   reply = game.respond("open")
   visitors = Set.of(game.shop.attempts.map(attempt => attempt.household)).size
   expect reply.ends_with("\n\n{visitors} of the 30 households came in.")
-  expect footfall(35, weeks: 2) == "About 18 of the 30 households came in each week."
 }
 
 test "the count of households is for just the weeks that were opened" {

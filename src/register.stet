@@ -3,6 +3,8 @@ import ./books { Period }
 import ./goods { Good }
 import ./prose { columns, dollars, listed, paragraph }
 
+pub const no_tape_yet = "The register is empty. Open the shop first."
+
 // The goods that sold, best sellers first, in two columns.
 fn sales(period: Period) -> Text {
   sellers = Good.all.filter(good => period.sold(good) > 0).sorted_by(good => -period.sold(good))

@@ -1,6 +1,6 @@
-// Shows the shelf, and what the next delivery will do to it.
+// Shows the shelf, what the next delivery will do to it, and why a change to it is refused.
 import ./goods { Good }
-import ./plan { Plan, shelf_inches }
+import ./plan { Plan, Refusal, shelf_inches }
 import ./prose { columns, dollars, listed, paragraph }
 import ./stock { Stock }
 
@@ -61,4 +61,13 @@ fn overflow_warning(plan: Plan, stock: Stock, goods: [Good]) -> List<Text> {
 
   if excesses.is_empty() { return [] }
   [paragraph("To make room when the van comes, you'll throw out {listed(excesses)}.")]
+}
+
+pub fn explain_refusal(refusal: Refusal) -> Text {
+  match refusal {
+    :shelf_too_short(inches) =>
+      "That's {inches.with_noun("inch", "inches")} more than you have. Take some from another good."
+    :figure_too_large(good, capacity) =>
+      "There's room for {capacity} {good.name}. Give it more shelf before you order more."
+  }
 }
