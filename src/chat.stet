@@ -7,6 +7,8 @@ pub const hourly_wage: Usd = 8  // for someone to mind the till
 pub const spare_hours_per_week = 2
 const households_per_hour = 4
 const weeks_in_a_habit = 8
+const soured_goodwill = 40  // With this much or less, a household has gone off the shop.
+const loyal_goodwill = 85   // With this much or more, it's loyal.
 
 // What one household said about its visit in one week.
 pub data Story { week: Int, household: Size, attempts: List<Attempt> }
@@ -105,9 +107,11 @@ fn describe(attempts: [Attempt]) -> Text {
 
 // Goodwill is only a chance of coming, so people speak of a habit only if they've kept it lately.
 fn parting_words(goodwill: Goodwill, weeks_here: Int, weeks_away: Int) -> Str {
-  if goodwill <= 40 and weeks_away > weeks_here {
+  // The loyal may miss one week in `weeks_in_a_habit`, and so none until that many have passed.
+  has_hardly_missed = weeks_away * weeks_in_a_habit <= weeks_here + weeks_away
+  if goodwill <= soured_goodwill and weeks_away > weeks_here {
     " To be honest, I mostly go to the supermarket now."
-  } else if goodwill >= 85 and weeks_away * 7 <= weeks_here {
+  } else if goodwill >= loyal_goodwill and has_hardly_missed {
     " I hardly shop anywhere else."
   } else {
     ""

@@ -116,7 +116,6 @@ test "the first week's chats don't hide that the tomatoes ran out" {
 }
 
 // Early customers find full shelves and late ones find gaps, so more of either would mislead.
-// mislead.
 test "however you space your chats, you hear from early and late customers alike" {
   hours = each(1, 2)
   weeks_apart = each(1, 2, 6)

@@ -86,6 +86,9 @@ pub fn draw_up(shop: Shop, wages: Usd, unchanged_profit: Usd) -> Text {
 
   demands = demand.ranked(shop.attempts)
   meals = count_meals(shop)
+
+  // Wages are paid for every chat that's accepted, and for nothing else.
+  has_chatted = wages > 0
   """
     {heading}
     {wants_and_sales(shop, demands)}
@@ -97,6 +100,6 @@ pub fn draw_up(shop: Shop, wages: Usd, unchanged_profit: Usd) -> Text {
 
     {profit_label}: {dollars(shop.books_since(1).profit() - wages)}, after {dollars(wages)} in wages.
     Had you changed nothing: {dollars(unchanged_profit)}.
-    {verdict(100 * meals.as_planned / meals.total(), has_chatted: wages > 0)}
+    {verdict(100 * meals.as_planned / meals.total(), has_chatted)}
     """
 }

@@ -8,9 +8,11 @@ import ./plan { Plan }
 import ./shopping { Outcome, shop_for }
 import ./stock { Stock }
 
-// The chance, in percent, that a household comes here and not to the supermarket. Even the most
-// disappointed look in now and then.
-pub type Goodwill = Int where 20 <= it <= 100
+const least_goodwill = 20  // Even the most disappointed look in now and then.
+const most_goodwill = 100
+
+// The chance, in percent, that a household comes here and not to the supermarket.
+pub type Goodwill = Int where least_goodwill <= it <= most_goodwill
 
 const starting_goodwill = 60
 const forgiveness_per_week_away = 3
@@ -129,7 +131,7 @@ fn goodwill_change(outcome: Outcome) -> Int {
 }
 
 fn Shop.change_goodwill(edit self, household: Size, change: Int) {
-  @goodwill[household] = (@goodwill[household] + change).clamp(20, 100)
+  @goodwill[household] = (@goodwill[household] + change).clamp(least_goodwill, most_goodwill)
 }
 
 spec fn differ_only_at(household: Size, goodwill: [Goodwill], earlier: [Goodwill]) -> Bool {
