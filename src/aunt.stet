@@ -29,11 +29,11 @@ const weeks_watched = 13
 // She orders what an average spring week sells when her shelves are full, so at first the register
 // seems to say that she has it about right.
 pub fn plan_for(seed: Int) -> Plan {
-  var plan = Plan.empty(), shop = Shop.new(seed)
+  var plan = Plan.empty()
   {
     plan.share_shelf(Good.all.map(good => (good, shelf_share(good))))
     plan.set_figures(:fixed, Good.all.map(good => (good, plan.capacity(good))))
-    for _ in 0..weeks_watched { shop.run_week(plan) }
+    shop = Shop.after_weeks(seed, plan, weeks_watched)
     orders = Good.all.map(good => (good, Size(shop.stock.bin(good).sold.ceil_div(weeks_watched))))
     plan.set_figures(:fixed, orders)
   } catch _ {
@@ -47,9 +47,6 @@ test "she uses the whole shelf" (seed: Int) { expect plan_for(seed).free_inches(
 
 test "she wastes little in spring" {
   seed = each(1..=10)
-  plan = plan_for(seed)
-  var shop = Shop.new(seed)
-  for _ in 0..13 { shop.run_week(plan) }
-  books = shop.books_since(1)
+  books = Shop.after_weeks(seed, plan_for(seed), 13).books_since(1)
   expect books.waste() * 4 < books.cost_of_sales()
 }

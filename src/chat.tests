@@ -102,8 +102,8 @@ fn percent_who_got(good: Good, attempts: [Attempt]) -> Int {
 test "the first week's chats don't hide that the tomatoes ran out" {
   var heard = List<Attempt>(), happened = List<Attempt>()
   for seed in 1..=40 {
-    var shop = Shop.new(seed), notebook = Notebook.new()
-    shop.run_week(aunt.plan_for(seed))
+    shop = Shop.after_weeks(seed, aunt.plan_for(seed), 1)
+    var notebook = Notebook.new()
     for _ in 0..2 {
       heard += notebook.chat(shop).flat_map(story => story.attempts)
     }
@@ -156,9 +156,7 @@ test parting_words {
 // What a household would say of the last of so many weeks under Aunt Vera's plan, and the number of
 // those weeks in which it came in.
 fn interview(seed: Int, weeks: Size, household: Size) -> (Text, Int) {
-  var shop = Shop.new(seed)
-  plan = aunt.plan_for(seed)
-  for _ in 0..weeks { shop.run_week(plan) }
+  shop = Shop.after_weeks(seed, aunt.plan_for(seed), weeks)
   attempts = shop.attempts.filter(attempt => attempt.household == household)
   story = Story {
     week: weeks,
@@ -231,13 +229,13 @@ test "the shop's record bears out every sentence that a customer says" (
   week: Week,
   stocks_everything: Bool,
 ) {
-  var shop = Shop.new(seed), plan = aunt.plan_for(seed)
+  var plan = aunt.plan_for(seed)
   if stocks_everything {
     plan.share_shelf(Good.all.map(good => (good, if good.per_inch == 2 { 6 } else { 4 })))
     plan.set_figures(:fixed, Good.all.map(good => (good, plan.capacity(good))))
   }
 
-  for _ in 0..week { shop.run_week(plan) }
+  shop = Shop.after_weeks(seed, plan, week)
   for household in 0..30 {
     history = shop.attempts.filter(attempt => attempt.household == household)
     story = Story { week, household, attempts: history.filter(attempt => attempt.week == week) }

@@ -22,9 +22,7 @@ test "each want is counted under what became of it" {
 }
 
 test "what's wanted is what the recipes call for" (seed: Int) {
-  var shop = Shop.new(seed)
-  plan = aunt.plan_for(seed)
-  for _ in 0..3 { shop.run_week(plan) }
+  shop = Shop.after_weeks(seed, aunt.plan_for(seed), 3)
   needs = shop.attempts.flat_map(attempt => attempt.meal.recipe())
   for (good, demand) in ranked(shop.attempts) {
     expect demand.wanted() == needs.count(need => need.first_choice == good)

@@ -200,12 +200,8 @@ test "however the shop is run, the same meals are shopped for, here or at the su
 }
 
 test "bare shelves drive people to the supermarket" {
-  var bare = Shop.new(7), stocked = Shop.new(7)
-  for _ in 0..20 {
-    bare.run_week(Plan.empty())
-    stocked.run_week(full_shelves(Good.all.map(good => (good, 4))))
-  }
-
+  bare = Shop.after_weeks(7, Plan.empty(), 20)
+  stocked = Shop.after_weeks(7, full_shelves(Good.all.map(good => (good, 4))), 20)
   expect bare.attempts.all(attempt => attempt.outcome is :abandoned(_))
 
   // Both shops start with the same goodwill, so this compares them once it has settled.
