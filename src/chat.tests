@@ -1,6 +1,7 @@
 import ./aunt
 import ./calendar { Week }
 import ./demand { demand_for }
+import ./helpers { some_of_everything }
 import ./meals { Meal }
 import ./plan { Plan }
 import ./shopping { Outcome, Pick }
@@ -229,12 +230,7 @@ test "the shop's record bears out every sentence that a customer says" (
   week: Week,
   stocks_everything: Bool,
 ) {
-  var plan = aunt.plan_for(seed)
-  if stocks_everything {
-    plan.share_shelf(Good.all.map(good => (good, if good.per_inch == 2 { 6 } else { 4 })))
-    plan.set_figures(:fixed, Good.all.map(good => (good, plan.capacity(good))))
-  }
-
+  plan = if stocks_everything { some_of_everything() } else { aunt.plan_for(seed) }
   shop = Shop.after_weeks(seed, plan, week)
   for household in 0..30 {
     history = shop.attempts.filter(attempt => attempt.household == household)

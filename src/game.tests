@@ -1,4 +1,5 @@
 import ./goods { Good }
+import ./helpers { Figure, Move, row_for }
 import ./meals { Meal }
 import ./prose { dollars }
 import ./shop { Attempt }
@@ -220,9 +221,8 @@ test "the notes add up all that the named customers did, for the whole year" {
     wanted = needs.count(need => need.first_choice == good)
     got = picks.count(pick => pick.bought == good and pick.wanted == good)
     stood_in = picks.count(pick => pick.bought == good and pick.wanted != good)
-    row = notes.lines().first_where(line => line.starts_with("{good.name} "))
-      else panic("every good comes up in a year")
-    expect row.words().list().join(" ") == "{good.name} {wanted} {got} {stood_in}"
+    row = row_for(good, notes) else panic("every good comes up in a year")
+    expect row == ["{wanted}", "{got}", "{stood_in}"]
   }
 }
 
@@ -352,23 +352,13 @@ fn ShelfModel.level(self, good: Good) -> Text? {
 
 data ShelfRow { inches: Int, order: Int, level: Text? }
 
-// That good's row, in the reply to `shelf`.
-fn row_for(shelf: Str, good: Good) -> ShelfRow {
+// That good's row, in the reply to `shelf`. It's found by position, to check the rows' order too.
+fn shelf_row(shelf: Str, good: Good) -> ShelfRow {
   words = shelf.lines()[Int(good) + 1].words().map(word => "{word}")
   [some(inches), _, _, some(order)] =
     words[6..10].map(word => word.to_int()) else panic("Inches and Order are numbers")
   ShelfRow { inches, order, level: words.get(10) }
 }
-
-// With few goods, steps often name the same one. Aunt Vera stocks the first two.
-table FewGoods | good: Good {
-  eggs         | :eggs
-  onions       | :onions
-  tofu         | :tofu
-}
-
-type Figure = Int where 0 <= it <= 10
-type Move = share(FewGoods, Figure) | order(FewGoods, Figure) | keep(FewGoods, Figure) | open | chat
 
 test "the orders that are shown and delivered agree with a slow model" (
   seed: Int,
@@ -377,30 +367,28 @@ test "the orders that are shown and delivered agree with a slow model" (
   var game = Game.new(seed), model = ShelfModel {}
   inherited = game.respond("shelf")
   for good in Good.all {
-    row = row_for(inherited, good)
+    row = shelf_row(inherited, good)
     model.inches[good] = row.inches
     model.last_opened_with[good] = row.order
     model.is_kept[good] = false
   }
 
   for move in moves.first_items(40) + [Move.open] {
+    before = copy game.shop.stock
+    _ = game.respond(move.text())
     match move {
       :share(few, inches) => {
-        _ = game.respond("shelf {few.name} {inches}")
         if model.inches.values().sum() - model.inches[few.good] + inches <= 96 {
           model.inches[few.good] = inches
         }
       }
       :order(few, count) | :keep(few, count) => {
-        _ = game.respond("{if move is :keep(_, _) { "keep" } else { "order" }} {few.name} {count}")
         if count <= model.holds(few.good) {
           model.accepted_since[few.good] = count
           model.is_kept[few.good] = move is :keep(_, _)
         }
       }
       :open => {
-        before = copy game.shop.stock
-        _ = game.respond("open")
         for good in Good.all {
           expect game.shop.stock.bin(good).delivered
             == before.bin(good).delivered + model.order(good, before.bin(good).on_shelf())
@@ -409,12 +397,12 @@ test "the orders that are shown and delivered agree with a slow model" (
 
         model.accepted_since.clear()
       }
-      :chat => _ = game.respond("chat")
+      :chat => {}
     }
 
     shelf = game.respond("shelf")
     for good in Good.all {
-      expect row_for(shelf, good) == ShelfRow {
+      expect shelf_row(shelf, good) == ShelfRow {
         inches: model.inches[good],
         order: model.order(good, game.shop.stock.bin(good).on_shelf()),
         level: model.level(good),
@@ -432,9 +420,9 @@ fn game_keeping(seed: Int, levels: [(Good, Amount)]) -> Game {
 
 // Delivered, sold, thrown out and weeks sold out, or none if the reply has no such row.
 fn kept_row(reply: Str, good: Good) -> List<Int>? {
-  rows = (try reply.cut_text("Weeks sold out\n").1).cut_text("\n\n").0.lines()
-  row = try rows.first_where(line => line.starts_with("{good.name} "))
-  row.words().list()[2..].map(word => word.to_int() else panic("the figures are plain numbers"))
+  rows = (try reply.cut_text("Weeks sold out\n").1).cut_text("\n\n").0
+  row = try row_for(good, rows)
+  row[1..].map(cell => cell.to_int() else panic("the figures are plain numbers"))
 }
 
 fn expect_same_shop(shop: Shop, other: Shop) {
@@ -512,19 +500,8 @@ fn sold_on_tape(tape: Str, good: Good) -> Text {
 }
 
 fn sold_in_report(report: Str, good: Good) -> Text {
-  row = report.lines().first_where(line => line.starts_with("{good.name} "))
-    else panic("each good has a row")
-  row.words().list()[2].replace(",", "")
-}
-
-fn Move.text(self) -> Text {
-  match self {
-    :share(few, inches) => "shelf {few.name} {inches}"
-    :order(few, count) => "order {few.name} {count}"
-    :keep(few, level) => "keep {few.name} {level}"
-    :open => "open"
-    :chat => "chat"
-  }
+  row = row_for(good, report) else panic("each good has a row")
+  row[1].replace(",", "")
 }
 
 test "a quitter's report agrees with the register, apart from the wages" (

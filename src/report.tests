@@ -1,11 +1,8 @@
 import ./aunt
 import ./cooking_show { CookingShow }
+import ./helpers { figures_in, row_for, some_of_everything }
 import ./plan { Plan }
 import ./shopping { Pick }
-
-fn figures_in(line: Str) -> List<Int> {
-  line.words().filter_map(word => word.replace(",", "").to_int())
-}
 
 fn numbers_after(report: Str, start: Str) -> List<Int> {
   (_, some(rest)) = report.cut_text(start) else panic("the report has that line")
@@ -25,10 +22,9 @@ test "the printed figures agree with the stock, the recipes and each other" {
   needs = shop.attempts.flat_map(attempt => attempt.meal.recipe())
   picks = baskets(shop).flat_map(basket => basket)
   for good in Good.all {
-    row = report.lines().first_where(line => line.starts_with("{good.name} "))
-      else panic("each good has a row")
+    row = row_for(good, report) else panic("each good has a row")
     [wanted, sold, got, swapped, went_without, gave_up, stood_in] =
-      figures_in(row) else panic("seven figures")
+      figures_in(row.join(" ")) else panic("seven figures")
     expect wanted == needs.count(need => need.first_choice == good)
     expect wanted == got + swapped + went_without + gave_up
     expect sold == shop.stock.bin(good).sold and sold == got + stood_in
@@ -68,9 +64,7 @@ test "each figure is under its own heading" {
 }
 
 test "the verdict goes by the share of all the neighborhood's meals that went as planned" {
-  var plan = Plan.empty()
-  plan.share_shelf(Good.all.map(good => (good, if good.per_inch == 2 { 6 } else { 4 })))
-  plan.set_figures(:fixed, Good.all.map(good => (good, plan.capacity(good))))
+  plan = some_of_everything()
   report = draw_up(Shop.after_weeks(each(1, 2, 3), plan, 52), wages: 0, unchanged_profit: 0)
   [meals, as_planned, ..] = numbers_after(report, "\n\nOf ") else panic("five figures")
   expect report.ends_with(verdict(100 * as_planned / meals, has_chatted: false))

@@ -1,6 +1,7 @@
 // The sentences under the report's table, as a player reads them at the end of a game.
 import ./game { Game }
 import ./goods { Good }
+import ./helpers { figures_in }
 
 fn words_in(reply: Str) -> Text {
   (_, some(report)) = reply.cut_text("THE YEAR'S REPORT") else panic("there's a report")
@@ -60,25 +61,21 @@ test "one paid chat is listening, even if it came after the shop last opened" {
     .ends_with("\nWord is getting around that you listen.")
 }
 
-// The counts in a sentence, in order.
-fn counts_in(sentence: Str) -> List<Int> {
-  sentence.words().filter_map(word => word.replace(",", "").to_int())
-}
-
-type Move = open | chat | notes
+// These leave the plan alone, so a well stocked shop stays so.
+type Routine = open | chat | notes
 
 test "the closing line goes by the share of meals as planned, and by whether a chat was paid for" (
   seed: Int,
-  moves: List<Move>,
+  routines: List<Routine>,
 ) {
   var game = well_stocked(seed), has_paid = false
-  for move in moves.first_items(6) + [Move.open] + moves.last_items(1) {
-    if game.respond(move.name).starts_with("You pay") { has_paid = true }
+  for routine in routines.first_items(6) + [Routine.open] + routines.last_items(1) {
+    if game.respond(routine.name).starts_with("You pay") { has_paid = true }
   }
 
   words = words_in(game.respond(each("quit", "open 52")))
   (_, some(sentence)) = words.cut_text("Of ") else panic("the meals are counted")
-  [meals, as_planned, ..] = counts_in(sentence) else panic("five figures")
+  [meals, as_planned, ..] = figures_in(sentence) else panic("five figures")
   closing_line = match 100 * as_planned / meals {
     0..=14 => "People are surprised to hear that the shop is still open."
     15..=29 => "It's a handy shop, people say, if you don't mind what you get."

@@ -1,13 +1,7 @@
 import ./aunt
+import ./helpers { full_shelves }
 import ./plan { Inches }
 import ./shopping { Pick }
-
-fn full_shelves(shares: [(Good, Inches)]) -> Plan {
-  var plan = Plan.empty()
-  plan.share_shelf(shares)
-  plan.set_figures(:fixed, Good.all.map(good => (good, plan.capacity(good))))
-  plan
-}
 
 fn kept_full(shares: [(Good, Inches)]) -> Plan {
   var plan = full_shelves(shares)

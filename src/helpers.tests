@@ -1,0 +1,53 @@
+// What several files of tests share: ways to read a reply, to stock a shop and to draw moves.
+import ./goods { Good }
+import ./plan { Inches, Plan }
+
+// The whole numbers in some text, in order.
+pub fn figures_in(line: Str) -> List<Int> {
+  line.words().filter_map(word => word.replace(",", "").to_int())
+}
+
+// The cells after a good's name, in the first row that begins with it.
+pub fn row_for(good: Good, rows: Str) -> List<Text>? {
+  row = try rows.lines().first_where(line => line.starts_with("{good.name} "))
+  row.words().list()[1..].map(cell => "{cell}")
+}
+
+// Orders all that each of those shares holds, every week.
+pub fn full_shelves(shares: [(Good, Inches)]) -> Plan {
+  var plan = Plan.empty()
+  plan.share_shelf(shares)
+  plan.set_figures(:fixed, Good.all.map(good => (good, plan.capacity(good))))
+  plan
+}
+
+// Stocks all twenty goods, and gives more shelf to the bulkiest.
+pub fn some_of_everything() -> Plan {
+  full_shelves(Good.all.map(good => (good, if good.per_inch == 2 { 6 } else { 4 })))
+}
+
+// With few goods, steps often name the same one. Aunt Vera stocks the first two.
+pub table FewGoods | good: Good {
+  eggs             | :eggs
+  onions           | :onions
+  tofu             | :tofu
+}
+
+pub type Figure = Int where 0 <= it <= 10
+
+pub type Move =
+  | share(FewGoods, Figure)
+  | order(FewGoods, Figure)
+  | keep(FewGoods, Figure)
+  | open
+  | chat
+
+pub fn Move.text(self) -> Text {
+  match self {
+    :share(few, inches) => "shelf {few.name} {inches}"
+    :order(few, count) => "order {few.name} {count}"
+    :keep(few, level) => "keep {few.name} {level}"
+    :open => "open"
+    :chat => "chat"
+  }
+}
