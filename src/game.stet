@@ -13,7 +13,12 @@ import ./report
 import ./shelf_view
 import ./shop { Shop }
 
-pub type Game { shop: Shop, plan: Plan, notebook: Notebook, has_quit: Bool = false }
+pub type Game {
+  pub readonly shop: Shop,
+  pub readonly plan: Plan,
+  notebook: Notebook,
+  has_quit: Bool = false,
+}
   // Nothing changes the neighborhood, or rewrites the shop's record.
   claim every method {
     identical(@shop.neighborhood, old @shop.neighborhood)

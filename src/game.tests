@@ -1,34 +1,8 @@
 import ./goods { Good }
-import ./helpers { Figure, Move, row_for }
+import ./helpers { Amount, Figure, Line, Move, game_keeping, row_for }
 import ./meals { Meal }
 import ./prose { dollars }
 import ./shop { Attempt }
-
-test "changes to the shelf and the orders are confirmed" {
-  var game = Game.new(1)
-  expect game.respond("shelf margarine 0 tofu 1") == """
-    margarine: no shelf, and none on order.
-    tofu: 1 inch, room for 3, none on order yet.
-    Free shelf: 5 of 96 inches.
-    """
-  expect game.respond("order tofu 3").starts_with("tofu: 1 inch, room for 3, 3 a week on order.")
-  expect game.respond("shelf")
-    .lines()
-    .any(
-      line => line.words().list() == ["tofu", "$1.30", "$3.20", "2", "wk", "3", "1", "3", "0", "3"]
-    )
-}
-
-test "a refused command is explained, and changes nothing" {
-  var game = Game.new(1)
-  before = game.respond("shelf")
-  expect game.respond("shelf rice 0 tofu 5")
-    == "That's 1 inch more than you have. Take some from another good."
-  expect game.respond("order rice 1 tofu 5")
-    == "There's room for 0 tofu. Give it more shelf before you order more."
-  expect game.respond("order rice 1 tofu") == `Put a whole number after tofu, as in "tofu 4".`
-  expect game.respond("shelf") == before
-}
 
 test "the welcome and the help have keep under order" {
   var game = Game.new(1)
@@ -64,16 +38,6 @@ test "the year ends after week 52" {
   expect not game.is_over()
   expect game.respond("open 9999").starts_with("THE REGISTER, week 52\n")
   expect game.is_over()
-}
-
-test "the shelf warns of exactly what the van will push out" {
-  var game = Game.new(3)
-  _ = game.respond("open")
-  left = game.shop.stock.bin(:beans).on_shelf()
-  expect left > 0
-  expect game.respond("shelf beans 0").ends_with("you'll throw out {left} beans.")
-  _ = game.respond("open")
-  expect game.shop.books_since(2).thrown_out(:beans) == left
 }
 
 test "chatting reveals wants, and changes nothing in the shop" {
@@ -292,25 +256,6 @@ test "the count of households is for just the weeks that were opened" {
   expect reply.contains("\n\n{visitors} of the 30 households came in.")
 }
 
-type Verb = shelf | order | keep | open | register | chat | notes | recipes | help
-type Amount = Int where -1 <= it <= 30
-
-type Line =
-  | bare(Verb)
-  | with_number(Verb, Amount)
-  | with_goods(Verb, List<(Good, Amount)>)
-  | noise(Text)
-
-fn Line.text(self) -> Text {
-  match self {
-    :bare(verb) => verb.name
-    :with_number(verb, number) => "{verb.name} {number}"
-    :with_goods(verb, pairs) =>
-      "{verb.name} {pairs.map(((good, amount)) => "{good.name} {amount}").join(" ")}"
-    :noise(text) => text
-  }
-}
-
 test "whatever is typed, the game reaches its report and fits 80 columns" (
   seed: Int,
   lines: List<Line>,
@@ -323,99 +268,6 @@ test "whatever is typed, the game reaches its report and fits 80 columns" (
   }
 
   expect game.has_quit or reply.contains("THE YEAR'S REPORT")
-}
-
-// The shelf and the orders, in the rules' own words. It shares no code with Plan.
-type ShelfModel {
-  inches: Map<Good, Int> = Map(),
-  last_opened_with: Map<Good, Int> = Map(),
-  accepted_since: Map<Good, Int> = Map(),
-  is_kept: Map<Good, Bool> = Map(),
-}
-
-fn ShelfModel.holds(self, good: Good) -> Int { @inches[good] * good.per_inch }
-
-fn ShelfModel.figure(self, good: Good) -> Int {
-  min(@accepted_since.get(good) else @last_opened_with[good], @holds(good))
-}
-
-fn ShelfModel.order(self, good: Good, left: Int) -> Int {
-  if not @is_kept[good] { return @figure(good) }
-  if left > @figure(good) { 0 } else { @figure(good) - left }
-}
-
-// What's in the last column, or none if there's no such column.
-fn ShelfModel.level(self, good: Good) -> Text? {
-  if @is_kept[good] { return "{@figure(good)}" }
-  if @is_kept.values().has(true) { "-" } else { none }
-}
-
-data ShelfRow { inches: Int, order: Int, level: Text? }
-
-// That good's row, in the reply to `shelf`. It's found by position, to check the rows' order too.
-fn shelf_row(shelf: Str, good: Good) -> ShelfRow {
-  words = shelf.lines()[Int(good) + 1].words().map(word => "{word}")
-  [some(inches), _, _, some(order)] =
-    words[6..10].map(word => word.to_int()) else panic("Inches and Order are numbers")
-  ShelfRow { inches, order, level: words.get(10) }
-}
-
-test "the orders that are shown and delivered agree with a slow model" (
-  seed: Int,
-  moves: List<Move>,
-) {
-  var game = Game.new(seed), model = ShelfModel {}
-  inherited = game.respond("shelf")
-  for good in Good.all {
-    row = shelf_row(inherited, good)
-    model.inches[good] = row.inches
-    model.last_opened_with[good] = row.order
-    model.is_kept[good] = false
-  }
-
-  for move in moves.first_items(40) + [Move.open] {
-    before = copy game.shop.stock
-    _ = game.respond(move.text())
-    match move {
-      :share(few, inches) => {
-        if model.inches.values().sum() - model.inches[few.good] + inches <= 96 {
-          model.inches[few.good] = inches
-        }
-      }
-      :order(few, count) | :keep(few, count) => {
-        if count <= model.holds(few.good) {
-          model.accepted_since[few.good] = count
-          model.is_kept[few.good] = move is :keep(_, _)
-        }
-      }
-      :open => {
-        for good in Good.all {
-          expect game.shop.stock.bin(good).delivered
-            == before.bin(good).delivered + model.order(good, before.bin(good).on_shelf())
-          model.last_opened_with[good] = model.figure(good)
-        }
-
-        model.accepted_since.clear()
-      }
-      :chat => {}
-    }
-
-    shelf = game.respond("shelf")
-    for good in Good.all {
-      expect shelf_row(shelf, good) == ShelfRow {
-        inches: model.inches[good],
-        order: model.order(good, game.shop.stock.bin(good).on_shelf()),
-        level: model.level(good),
-      }
-    }
-  }
-}
-
-// Keeps each of those goods whose level fits its shelf.
-fn game_keeping(seed: Int, levels: [(Good, Amount)]) -> Game {
-  var game = Game.new(seed)
-  for (good, level) in levels { _ = game.respond("keep {good.name} {level}") }
-  game
 }
 
 // Delivered, sold, thrown out and weeks sold out, or none if the reply has no such row.
@@ -452,36 +304,6 @@ test "with kept goods, a long open does what single ones do, and its table adds 
     totals = List.filled_by(4, column => rows.sum(row => row[column]))
     expect kept_row(reply, good) == if at_once.plan.supply(good) is :kept { totals } else { none }
   }
-}
-
-test "moving shelf space around and putting it back leaves the game as it was" (
-  seed: Int,
-  levels: List<(Good, Amount)>,
-  earlier: List<Line>,
-  shares: List<(Good, Figure)>,
-) {
-  var game = game_keeping(seed, levels)
-  for line in earlier {
-    if not game.is_over() { _ = game.respond(line.text()) }
-  }
-
-  if game.is_over() { return }
-  untouched = copy game
-  for (good, inches) in shares { _ = game.respond("shelf {good.name} {inches}") }
-  put_back = Good.all.map(good => "{good.name} {untouched.plan.inches(good)}")
-  _ = game.respond("shelf {put_back.join(" ")}")
-  expect game.plan == untouched.plan
-  expect game.respond("open 2") == (copy untouched).respond("open 2")
-}
-
-test "a slip with the eggs costs nothing over the year, unless the shop opens on it" {
-  var game = Game.new(2)
-  opens_on_it = each(false, true)
-  _ = game.respond("shelf eggs 0")
-  if opens_on_it { _ = game.respond("open") }
-  _ = game.respond("shelf eggs 7")
-  profit = if opens_on_it { "$715.70" } else { "$1,099.90" }
-  expect game.respond("open 52").contains("Your profit for the year: {profit},")
 }
 
 type EarlyWeek = Int where 1 <= it <= 51

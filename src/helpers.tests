@@ -1,4 +1,5 @@
 // What several files of tests share: ways to read a reply, to stock a shop and to draw moves.
+import ./game { Game }
 import ./goods { Good }
 import ./plan { Inches, Plan }
 
@@ -35,6 +36,7 @@ pub table FewGoods | good: Good {
 
 pub type Figure = Int where 0 <= it <= 10
 
+// A well formed command that may change the game.
 pub type Move =
   | share(FewGoods, Figure)
   | order(FewGoods, Figure)
@@ -50,4 +52,31 @@ pub fn Move.text(self) -> Text {
     :open => "open"
     :chat => "chat"
   }
+}
+
+pub type Verb = shelf | order | keep | open | register | chat | notes | recipes | help
+pub type Amount = Int where -1 <= it <= 30
+
+// Anything that a player might type, whether or not it's a command.
+pub type Line =
+  | bare(Verb)
+  | with_number(Verb, Amount)
+  | with_goods(Verb, List<(Good, Amount)>)
+  | noise(Text)
+
+pub fn Line.text(self) -> Text {
+  match self {
+    :bare(verb) => verb.name
+    :with_number(verb, number) => "{verb.name} {number}"
+    :with_goods(verb, pairs) =>
+      "{verb.name} {pairs.map(((good, amount)) => "{good.name} {amount}").join(" ")}"
+    :noise(text) => text
+  }
+}
+
+// Keeps each of those goods whose level fits its shelf.
+pub fn game_keeping(seed: Int, levels: [(Good, Amount)]) -> Game {
+  var game = Game.new(seed)
+  for (good, level) in levels { _ = game.respond("keep {good.name} {level}") }
+  game
 }

@@ -1,3 +1,6 @@
+import ./game { Game }
+import ./helpers { Amount, Figure, Line, game_keeping }
+
 test "the shelf can be filled to the last inch, and no further" {
   var plan = Plan.empty()
   plan.share_shelf([(:rice, 90), (:tofu, 6)])
@@ -68,4 +71,34 @@ test "a good stays kept with no shelf, even once the cut is final" {
   plan.make_cuts_final()
   plan.share_shelf([(:rice, 4)])
   expect (plan.supply(:rice), plan.figure(:rice)) == (:kept, 0)
+}
+
+test "moving shelf space around and putting it back leaves the game as it was" (
+  seed: Int,
+  levels: List<(Good, Amount)>,
+  earlier: List<Line>,
+  shares: List<(Good, Figure)>,
+) {
+  var game = game_keeping(seed, levels)
+  for line in earlier {
+    if not game.is_over() { _ = game.respond(line.text()) }
+  }
+
+  if game.is_over() { return }
+  untouched = copy game
+  for (good, inches) in shares { _ = game.respond("shelf {good.name} {inches}") }
+  put_back = Good.all.map(good => "{good.name} {untouched.plan.inches(good)}")
+  _ = game.respond("shelf {put_back.join(" ")}")
+  expect game.plan == untouched.plan
+  expect game.respond("open 2") == (copy untouched).respond("open 2")
+}
+
+test "a slip with the eggs costs nothing over the year, unless the shop opens on it" {
+  var game = Game.new(2)
+  opens_on_it = each(false, true)
+  _ = game.respond("shelf eggs 0")
+  if opens_on_it { _ = game.respond("open") }
+  _ = game.respond("shelf eggs 7")
+  profit = if opens_on_it { "$715.70" } else { "$1,099.90" }
+  expect game.respond("open 52").contains("Your profit for the year: {profit},")
 }
