@@ -1,7 +1,8 @@
 import ./aunt
 import ./calendar { Week }
 import ./demand { demand_for }
-import ./helpers { some_of_everything }
+import ./game { Game }
+import ./helpers { some_of_everything, speeches_in }
 import ./meals { Meal }
 import ./plan { Plan }
 import ./shopping { Outcome, Pick }
@@ -242,4 +243,50 @@ test "the shop's record bears out every sentence that a customer says" (
     sentences = words.trim_suffix(".").split_text(". ")
     expect sentences.filter(sentence => not is_true(sentence, history, week)) == []
   }
+}
+
+test "chatting reveals wants, and changes nothing in the shop" {
+  var chatty = Game.new(1), quiet = Game.new(1)
+  expect chatty.respond("chat") == "Nobody has been in yet. Open the shop first."
+  for _ in 0..3 {
+    expect chatty.respond("open") == quiet.respond("open")
+    expect chatty.respond("chat").contains("instead of")
+  }
+}
+
+test "whoever is named in a chat speaks of their own meals, and their own habits" {
+  var game = Game.new(2), all_words = "", came_in = List.filled(30, List<Bool>())
+  for week in 1..=30 {
+    _ = game.respond("open")
+    for household in 0..30 {
+      came_in[household].push(
+        game.shop.attempts.any(attempt => attempt.week == week and attempt.household == household)
+      )
+    }
+
+    speeches = speeches_in(game.respond("chat"))
+    expect Set.of(speeches.map(speech => speech.0)).size == 4
+    for (name, words) in speeches {
+      speaker = game.shop.neighborhood.households.find_where(household => household.name == name)
+        else panic("the speaker lives here")
+      visit =
+        game.shop.attempts.filter(attempt => attempt.week == week and attempt.household == speaker)
+      for meal in Meal.all {
+        outcome = visit.first_where(attempt => attempt.meal == meal)?.outcome
+        expect words.contains(meal.title) == (outcome is not none)
+        expect words.contains("gave up on {meal.title}") == (outcome is some(:abandoned(_)))
+      }
+
+      goodwill = game.shop.goodwill[speaker]
+      lately = came_in[speaker].last_items(8)
+      weeks_away = lately.count(came => not came)
+      expect words.contains("go to the supermarket")
+        == (goodwill <= 40 and 2 * weeks_away > lately.size)
+      expect words.contains("hardly shop anywhere else")
+        == (goodwill >= 85 and 8 * weeks_away <= lately.size)
+      all_words.add(words)
+    }
+  }
+
+  expect all_words.contains("go to the supermarket") and all_words.contains("hardly shop")
 }

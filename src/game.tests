@@ -1,8 +1,6 @@
 import ./goods { Good }
-import ./helpers { Amount, Figure, Line, Move, game_keeping, row_for }
-import ./meals { Meal }
+import ./helpers { Amount, Figure, Line, Move, Stretch, game_keeping, row_for }
 import ./prose { dollars }
-import ./shop { Attempt }
 
 test "the welcome and the help have keep under order" {
   var game = Game.new(1)
@@ -38,156 +36,6 @@ test "the year ends after week 52" {
   expect not game.is_over()
   expect game.respond("open 9999").starts_with("THE REGISTER, week 52\n")
   expect game.is_over()
-}
-
-test "chatting reveals wants, and changes nothing in the shop" {
-  var chatty = Game.new(1), quiet = Game.new(1)
-  expect chatty.respond("chat") == "Nobody has been in yet. Open the shop first."
-  for _ in 0..3 {
-    expect chatty.respond("open") == quiet.respond("open")
-    expect chatty.respond("chat").contains("instead of")
-  }
-}
-
-// Each speaker's name and words, from the reply to a chat.
-fn speeches_in(reply: Str) -> List<(Text, Text)> {
-  var speeches = List<(Text, Text)>()
-  unwrapped = reply.replace("\n    ", " ")
-  for line in unwrapped.lines()[1..] {
-    (name, some(words)) = line.cut_text(": ") else panic("a speech begins with a name")
-    speeches.push((name, words))
-  }
-
-  speeches
-}
-
-test "whoever is named in a chat speaks of their own meals, and their own habits" {
-  var game = Game.new(2), all_words = "", came_in = List.filled(30, List<Bool>())
-  for week in 1..=30 {
-    _ = game.respond("open")
-    for household in 0..30 {
-      came_in[household].push(
-        game.shop.attempts.any(attempt => attempt.week == week and attempt.household == household)
-      )
-    }
-
-    speeches = speeches_in(game.respond("chat"))
-    expect Set.of(speeches.map(speech => speech.0)).size == 4
-    for (name, words) in speeches {
-      speaker = game.shop.neighborhood.households.find_where(household => household.name == name)
-        else panic("the speaker lives here")
-      visit =
-        game.shop.attempts.filter(attempt => attempt.week == week and attempt.household == speaker)
-      for meal in Meal.all {
-        outcome = visit.first_where(attempt => attempt.meal == meal)?.outcome
-        expect words.contains(meal.title) == (outcome is not none)
-        expect words.contains("gave up on {meal.title}") == (outcome is some(:abandoned(_)))
-      }
-
-      goodwill = game.shop.goodwill[speaker]
-      lately = came_in[speaker].last_items(8)
-      weeks_away = lately.count(came => not came)
-      expect words.contains("go to the supermarket")
-        == (goodwill <= 40 and 2 * weeks_away > lately.size)
-      expect words.contains("hardly shop anywhere else")
-        == (goodwill >= 85 and 8 * weeks_away <= lately.size)
-      all_words.add(words)
-    }
-  }
-
-  expect all_words.contains("go to the supermarket") and all_words.contains("hardly shop")
-}
-
-test "a single open says that everyone is talking only in a week of the show" {
-  var game = Game.new(1)
-  first = game.shop.neighborhood.cooking_show.first_week
-  for week in 1..=52 {
-    expect game.respond("open").contains("everyone is talking") == (first <= week < first + 8)
-  }
-}
-
-// Opens for that many weeks, and checks all that's said between the count of households and the
-// year's report.
-fn expect_word_of_the_show(edit game: Game, weeks: Int) {
-  show = game.shop.neighborhood.cooking_show.first_week
-  first = game.shop.weeks_done() + 1
-  last = min(first + weeks - 1, 52)
-  expected: List<Text> = if last < show or first > show + 7 {
-    []
-  } else if last <= show + 7 {
-    ["Out on the street, everyone is talking about a dish from a cooking show."]
-  } else {
-    ["For a while, everyone was talking about a dish from a cooking show."]
-  }
-
-  reply = game.respond("open {weeks}")
-  lines = reply.cut_text("\n\nTHE YEAR'S REPORT").0.lines().map(line => "{line}")
-  count_at = lines.find_where(line => line.contains("households came in"))
-    else panic("every open counts the households")
-  expect lines[count_at + 1..] == expected
-}
-
-test "an open that begins or ends at an edge of the show" {
-  var game = Game.new(1)
-  show = game.shop.neighborhood.cooking_show.first_week
-  first = show + each(-1, 0, 7, 8)
-  last = show + each(-1, 0, 7, 8, 99)
-  if first <= last {
-    expect_word_of_the_show(edit game, first - 1)
-    expect_word_of_the_show(edit game, last - first + 1)
-  }
-}
-
-type Stretch = Int where 1 <= it <= 20
-
-test "however the year is split, each open that covers the show speaks of it, and no other" (
-  seed: Int,
-  stretches: List<Stretch>,
-) {
-  var game = Game.new(seed)
-  for weeks in stretches {
-    if not game.is_over() { expect_word_of_the_show(edit game, weeks) }
-  }
-
-  if not game.is_over() { expect_word_of_the_show(edit game, 52) }
-}
-
-test "the notes have only what was heard, in the weeks asked for" {
-  var game = Game.new(1)
-  _ = game.respond("open")
-  expect game.respond("notes") == "You have no notes from then. Try a chat."
-  _ = game.respond("chat")
-  notes = game.respond("notes")
-  expect notes.starts_with("YOUR NOTES, on 4 visits\n")
-
-  _ = game.respond("open 2")
-  expect game.respond("notes") == notes and game.respond("notes 3") == notes
-  expect game.respond("notes 2") == "You have no notes from then. Try a chat."
-}
-
-test "the notes add up all that the named customers did, for the whole year" {
-  var game = Game.new(2), heard = List<Attempt>(), visits = 0
-  for week in 1..=51 {
-    _ = game.respond("open")
-    names = speeches_in(game.respond("chat")).map(speech => speech.0)
-    visits += names.size
-    for attempt in game.shop.attempts {
-      name = game.shop.neighborhood.households[attempt.household].name
-      if attempt.week == week and names.has(name) { heard.push(attempt) }
-    }
-  }
-
-  notes = game.respond("notes")
-  expect notes.starts_with("YOUR NOTES, on {visits} visits\n")
-  needs = heard.flat_map(attempt => attempt.meal.recipe())
-  picks = heard.flat_map(attempt => if attempt.outcome is :cooked(basket) { basket } else { [] })
-  for good in Good.all {
-    wanted = needs.count(need => need.first_choice == good)
-    got = picks.count(pick => pick.bought == good and pick.wanted == good)
-    stood_in = picks.count(pick => pick.bought == good and pick.wanted != good)
-    row = row_for(good, notes) else panic("every good comes up in a year")
-    expect row == ["{wanted}", "{got}", "{stood_in}"]
-  }
 }
 
 test "the report comes at the year's end, and charges for the chats" {

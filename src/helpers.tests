@@ -14,6 +14,18 @@ pub fn row_for(good: Good, rows: Str) -> List<Text>? {
   row.words().list()[1..].map(cell => "{cell}")
 }
 
+// Each speaker's name and words, from the reply to a chat.
+pub fn speeches_in(reply: Str) -> List<(Text, Text)> {
+  var speeches = List<(Text, Text)>()
+  unwrapped = reply.replace("\n    ", " ")
+  for line in unwrapped.lines()[1..] {
+    (name, some(words)) = line.cut_text(": ") else panic("a speech begins with a name")
+    speeches.push((name, words))
+  }
+
+  speeches
+}
+
 // Orders all that each of those shares holds, every week.
 pub fn full_shelves(shares: [(Good, Inches)]) -> Plan {
   var plan = Plan.empty()
@@ -80,3 +92,5 @@ pub fn game_keeping(seed: Int, levels: [(Good, Amount)]) -> Game {
   for (good, level) in levels { _ = game.respond("keep {good.name} {level}") }
   game
 }
+
+pub type Stretch = Int where 1 <= it <= 20  // the weeks of one `open`
