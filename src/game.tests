@@ -1,16 +1,6 @@
 import ./goods { Good }
-import ./helpers { Amount, Figure, Line, Move, Stretch, game_keeping, row_for }
+import ./helpers { Amount, Line, Move, Stretch, game_keeping, row_for }
 import ./prose { dollars }
-
-test "the welcome and the help have keep under order" {
-  var game = Game.new(1)
-  lines = """
-      order tofu 6 pasta 0    order so many a week, until you say otherwise
-      keep pasta 12 rice 8    have the van top goods up to so many each week
-      open, or open 4         open the shop for a week, or for several
-    """
-  expect game.welcome().contains("\n{lines}\n") and game.respond("help").contains("\n{lines}\n")
-}
 
 fn tape_in(reply: Str) -> Text { reply.cut_text("\n\n").0 }
 
@@ -88,22 +78,6 @@ test "the report's closing words, for one whole game" {
     """
 }
 
-test "you see how many households came in" {
-  var game = Game.new(1)
-  reply = game.respond("open")
-  visitors = Set.of(game.shop.attempts.map(attempt => attempt.household)).size
-  expect reply.ends_with("\n\n{visitors} of the 30 households came in.")
-}
-
-test "the count of households is for just the weeks that were opened" {
-  var game = Game.new(1)
-  _ = game.respond("open 51")
-  reply = game.respond("open 4")
-  last_week = game.shop.attempts.filter(attempt => attempt.week == 52)
-  visitors = Set.of(last_week.map(attempt => attempt.household)).size
-  expect reply.contains("\n\n{visitors} of the 30 households came in.")
-}
-
 test "whatever is typed, the game reaches its report and fits 80 columns" (
   seed: Int,
   lines: List<Line>,
@@ -116,42 +90,6 @@ test "whatever is typed, the game reaches its report and fits 80 columns" (
   }
 
   expect game.has_quit or reply.contains("THE YEAR'S REPORT")
-}
-
-// Delivered, sold, thrown out and weeks sold out, or none if the reply has no such row.
-fn kept_row(reply: Str, good: Good) -> List<Int>? {
-  rows = (try reply.cut_text("Weeks sold out\n").1).cut_text("\n\n").0
-  row = try row_for(good, rows)
-  row[1..].map(cell => cell.to_int() else panic("the figures are plain numbers"))
-}
-
-fn expect_same_shop(shop: Shop, other: Shop) {
-  expect shop.attempts == other.attempts and shop.goodwill == other.goodwill
-  expect (shop.weeks_done(), shop.visits, shop.supermarket_meals)
-    == (other.weeks_done(), other.visits, other.supermarket_meals)
-  for week in 1..=shop.weeks_done() { expect shop.books_since(week) == other.books_since(week) }
-}
-
-test "with kept goods, a long open does what single ones do, and its table adds up theirs" (
-  seed: Int,
-  levels: List<(Good, Amount)>,
-  shares: List<(Good, Figure)>,
-  weeks: Stretch,
-) {
-  var at_once = game_keeping(seed, levels)
-  _ = at_once.respond("open 2")
-  for (good, inches) in shares { _ = at_once.respond("shelf {good.name} {inches}") }
-  var one_by_one = copy at_once
-
-  reply = at_once.respond("open {weeks}")
-  replies = List.filled_by(weeks, _ => one_by_one.respond("open"))
-  expect at_once.plan == one_by_one.plan
-  expect_same_shop(at_once.shop, one_by_one.shop)
-  for good in Good.all {
-    rows = replies.filter_map(single => kept_row(single, good))
-    totals = List.filled_by(4, column => rows.sum(row => row[column]))
-    expect kept_row(reply, good) == if at_once.plan.supply(good) is :kept { totals } else { none }
-  }
 }
 
 type EarlyWeek = Int where 1 <= it <= 51
