@@ -1,5 +1,5 @@
 import ./goods { Good }
-import ./helpers { Amount, Line, Move, Stretch, game_keeping, row_for }
+import ./helpers { Amount, EarlyWeek, Line, Move, Stretch, game_keeping, row_for }
 import ./prose { dollars }
 
 fn tape_in(reply: Str) -> Text { reply.cut_text("\n\n").0 }
@@ -92,8 +92,6 @@ test "whatever is typed, the game reaches its report and fits 80 columns" (
   expect game.has_quit or reply.contains("THE YEAR'S REPORT")
 }
 
-type EarlyWeek = Int where 1 <= it <= 51
-
 // The amount that follows those words, such as -$1,234.50, in cents.
 fn cents_after(reply: Str, words: Str) -> Int {
   (_, some(rest)) = reply.cut_text(words) else panic("the reply has those words")
@@ -168,13 +166,4 @@ test "no share, order or level since the shop last opened changes the report" (
   }
 
   expect game.respond("quit") == report
-}
-
-test "a quitter reads of the cooking show only if the street has talked of it" (
-  seed: Int,
-  weeks: EarlyWeek,
-) {
-  var game = Game.new(seed)
-  has_heard = game.respond("open {weeks}").contains("cooking show")
-  expect game.respond("quit").contains("cooking show") == has_heard
 }

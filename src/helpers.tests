@@ -94,3 +94,35 @@ pub fn game_keeping(seed: Int, levels: [(Good, Amount)]) -> Game {
 }
 
 pub type Stretch = Int where 1 <= it <= 20  // the weeks of one `open`
+
+pub type EarlyWeek = Int where 1 <= it <= 51  // a week after which there's still time to quit
+
+// The sentences under the report's table.
+pub fn report_words_in(reply: Str) -> Text {
+  (_, some(report)) = reply.cut_text("THE YEAR'S REPORT") else panic("there's a report")
+  report.cut_text("\n\n").1 else panic("a blank line follows the table")
+}
+
+// Types those lines, the last of which ends the game.
+pub fn report_words_after(take game: Game, lines: [Str]) -> Text {
+  var reply = ""
+  for line in lines { reply = game.respond(line) }
+  report_words_in(reply)
+}
+
+// A new game in which all twenty goods have shelf, and are kept full.
+pub fn well_stocked(seed: Int) -> Game {
+  var game = Game.new(seed)
+  shares = [
+    "bread 7 tortillas 5 pasta 5 noodles 5 rice 5 potatoes 7 eggs 6 butter 3 margarine 3 cheddar 3",
+    "feta 3 beef 6 chicken 6 tofu 4 beans 3 tomatoes 6 ketchup 4 onions 3 spinach 6 cabbage 6",
+  ]
+  levels = [
+    "bread 14 tortillas 15 pasta 15 noodles 15 rice 15 potatoes 14 eggs 12 butter 12 margarine 12",
+    "cheddar 12 feta 12 beef 12 chicken 12 tofu 12 beans 12 tomatoes 12 ketchup 12 onions 12",
+    "spinach 12 cabbage 12",
+  ]
+  _ = game.respond("shelf {shares.join(" ")}")
+  _ = game.respond("keep {levels.join(" ")}")
+  game
+}

@@ -1,5 +1,4 @@
 import ./aunt
-import ./cooking_show { CookingShow }
 import ./helpers { figures_in, row_for, some_of_everything }
 import ./plan { Plan }
 import ./shopping { Pick }
@@ -97,18 +96,6 @@ test "the heading and the profit say whether the year is over" {
   )
   report = report_after(weeks, seed: 2)
   expect report.starts_with("{heading}\n") and report.contains("\n\n{profit}: ")
-}
-
-test "the show's dish is named from the show's first week on, and never before" {
-  expect Shop.new(2).neighborhood.cooking_show == CookingShow { dish: :tacos, first_week: 30 }
-  weeks = each(1, 29, 30, 37, 38, 52)
-  report = report_after(weeks, seed: 2)
-  if weeks < 30 {
-    last_words = if weeks == 1 { "\ntimes each)." } else { " times)." }  // Week 1 ends in a tie.
-    expect not report.contains("cooking show") and report.contains("{last_words}\n\nOf ")
-  } else {
-    expect report.contains(" times).\nThe cooking show's dish was tacos.\n\nOf ")
-  }
 }
 
 // Every word that follows a count has to be listed here, so that a new phrase can't go unchecked.
