@@ -1,22 +1,136 @@
 # The Corner Grocery
 
-A shopkeeping game for the terminal, where customers quietly substitute for missing goods, so the
-sales figures mislead you about what the neighborhood really wants.
+This is a shopkeeping game for the terminal, about how sales figures can mislead you. Your aim is to
+find out what the neighborhood really wants, and to make a profit by stocking it.
 
-Aunt Vera leaves you eight feet of shelf, twenty goods and a standing order. Thirty households come
-in with meals in mind. They take margarine when there's no butter, and put back a whole stew when
-there are no onions. The register shows only what sold. Those who keep making do drift off to the
-supermarket, and tastes change with the seasons. After 52 weeks, or when you quit, a report sets
-what sold beside what people came in for, and your profit beside what you'd have made by changing
-nothing.
+Aunt Vera leaves you eight feet of shelf, a choice of twenty goods and her standing order. Thirty
+households come in with meals in mind. They take margarine when there's no butter, and put back a
+whole stew when there are no onions. Nobody complains, and the register shows only what sold, so you
+have to chat to learn more. Those who keep making do drift off to the supermarket. Tastes change
+with the seasons, and for a while with a cooking show.
 
-## Playing
+After 52 weeks, or when you quit, a report sets what sold beside what people came in for. It also
+sets your profit beside what you'd have made by changing nothing.
+
+## A short game
+
+Build the game, and start it. The same seed always gives the same neighborhood, and without `--seed`
+you get a random one.
 
     stet build
     tmp/main --seed 2
 
-Leave out `--seed` for a random neighborhood. Type one command on each line. A good's name can be
-shortened, as in `marg`.
+Type what follows each `>` below. The welcome and the prompts are left out here. First, open for a
+week on Aunt Vera's orders.
+
+```text
+> open
+THE REGISTER, week 1
+  onions     23  $29.90        beans       7   $9.10
+  ketchup    11  $20.90        chicken     6  $33.00
+  cheddar     9  $32.40        tomatoes    6  $17.40
+  cabbage     9  $13.50        potatoes    4   $8.80
+  pasta       8  $12.00        eggs        4  $12.80
+  rice        8  $17.60        butter      4  $14.40
+  beef        8  $52.00        margarine   3   $4.80
+  bread       7  $18.20
+Thrown out: 2 chicken.
+Takings $296.80, less goods $141.60, waste $5.60 and rent $90.00.
+Profit: $59.60
+
+20 of the 30 households came in.
+```
+
+It seems that people want more ketchup than tomatoes. Go and ask them.
+
+```text
+> chat
+You pay $8.00 to have the till minded, and step outside.
+Mr. Bianchi: "You had everything for grilled cheese and spaghetti."
+Dr. Chaudhry: "I made spaghetti, but with ketchup instead of tomatoes. I
+    gave up on a stew: you had no beef."
+Ms. Delgado: "You had everything for a stew. I made a Greek salad, but
+    with cheddar instead of feta and cabbage instead of spinach."
+Mrs. Fontaine: "I made a stew, but with chicken instead of beef and no
+    cabbage. I made spaghetti, but with ketchup instead of tomatoes and beans
+    instead of beef."
+```
+
+Two of them bought ketchup only because the tomatoes had run out. The shelf is all shared out, so
+take some space from the cabbage. Then change your orders, and open for four more weeks.
+
+```text
+> shelf cabbage 5 tomatoes 10
+cabbage: 5 inches, room for 10, 9 a week on order.
+tomatoes: 10 inches, room for 20, 6 a week on order.
+Free shelf: 0 of 96 inches.
+> order tomatoes 20 ketchup 0
+tomatoes: 10 inches, room for 20, 20 a week on order.
+ketchup: 10 inches, room for 30, none on order yet.
+Free shelf: 0 of 96 inches.
+> open 4
+THE REGISTER, weeks 2 to 5
+  onions     97  $126.10        beef       32  $208.00
+  tomatoes   77  $223.30        chicken    31  $170.50
+  pasta      47   $70.50        bread      25   $65.00
+  beans      36   $46.80        butter     16   $57.60
+  cabbage    36   $54.00        eggs       15   $48.00
+  cheddar    35  $126.00        potatoes   13   $28.60
+  rice       32   $70.40        margarine   7   $11.20
+Thrown out: 3 bread, 3 tomatoes and 1 chicken.
+Takings $1,306.00, less goods $609.50, waste $10.00 and rent $360.00.
+Profit: $326.50
+
+About 19 of the 30 households came in each week.
+```
+
+Tomatoes now sell three times as fast. Quit, and the report shows what else you missed.
+
+```text
+> quit
+You hang up your apron.
+
+THE YEAR'S REPORT, after 5 weeks
+           Came in        Got    Bought a     Went   Gave up   Sold as a
+Good           for  Sold   it  substitute  without  the meal  substitute
+onions         178   120  120           0        9        49           0
+tomatoes       117    83   83          11        1        22           0
+beef           107    40   40          27        2        38           0
+spinach         69     0    0          33       17        19           0
+pasta           63    55   52           0        0        11           3
+rice            49    40   25           0        0        24          15
+feta            45     0    0          23        9        13           0
+butter          40    20   20          10        0        10           0
+chicken         39    37   29           0        0        10           8
+cheddar         36    44   21           0        0        15          23
+bread           33    32   23           0        0        10           9
+tortillas       30     0    0          23        0         7           0
+beans           25    43   24           0        0         1          19
+eggs            24    19   19           0        0         5           0
+potatoes        23    17   17           0        0         6           0
+tofu            22     0    0           0        0        22           0
+cabbage         19    45   12           0        2         5          33
+noodles          5     0    0           4        0         1           0
+ketchup          1    11    0           0        1         0          11
+margarine        0    10    0           0        0         0          10
+
+The register flattered cabbage: you sold 45, but people came in for 19.
+The register hid spinach: people came in for 69, but you sold 0.
+The meal most often abandoned was mapo tofu (22 times).
+
+Of 372 meals in the neighborhood, you supplied 47 just as planned, 122 were
+made with what you had, 69 were abandoned and 134 went to the supermarket.
+Of 642 items delivered, 616 were sold, 9 were thrown out and 17 are on the
+shelf.
+
+Your profit so far: $378.10, after $8.00 in wages.
+Had you changed nothing: $327.30.
+People are surprised to hear that the shop is still open.
+```
+
+## How to play
+
+Type one command on each line. You can shorten a good's name, as in `marg`.
 
 | Command | What it does |
 |-|-|
@@ -32,9 +146,10 @@ shortened, as in `marg`.
 | `help` | Lists the commands |
 | `quit` | Ends the game, with the report for any weeks that you've opened. Nothing is saved |
 
-A fixed order arrives whatever is left on the shelf, and may push out sound stock. For a kept good,
-the van brings only what's missing from its level. After each `open`, a table shows how many of each
-kept good were delivered, sold and thrown out, and in how many weeks a customer bought the last one.
+The van comes as each week starts. A fixed order, which you set with `order`, arrives whatever is
+left on the shelf, and may push out sound stock. For a kept good, the van brings only what's missing
+from the level that you set with `keep`. After each `open`, a table shows how many of each kept good
+were delivered, sold and thrown out, and in how many weeks a customer bought the last one.
 
 Shrinking a shelf cuts its fixed order or its level to fit. Give the space back before you open, and
 the figure comes back with it. Once you open, the cut is final.

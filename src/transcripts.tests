@@ -11,6 +11,16 @@ fn replay(transcript: Str, seed: Int) -> Text {
   turns.join("\n")
 }
 
+const readme: [u8] = embed "../README.md"
+
+test "the short game in README.md runs as shown" {
+  page = readme.utf8() else panic("it's text")
+  blocks = page.split_text("```text\n").list()[1..].map(block => "{block.cut_text("\n```").0}")
+  transcript = blocks.join("\n")
+  expect page.contains("tmp/main --seed 2\n") and transcript.contains("THE YEAR'S REPORT")
+  expect replay(transcript, seed: 2) == transcript
+}
+
 test "an order comes back with its shelf, and is delivered" {
   transcript = """
     > shelf eggs 0
