@@ -162,88 +162,87 @@ the year is over, type `quit`.
 
 ## What's proved
 
-These hold for every seed and every way of playing. They're about what happens inside the game.
-Reading a typed line as a command, working out the money, and the words and tables that are printed
-are only tested, except as "Listening" says. Where a rule has another gap, it says so.
+The compiler proves these rules for every seed and every way of playing. All but the last are about
+what happens inside the game, once a line has been read and before the reply is worded.
 
-- **The counts agree.** For each good, the items delivered always equal those on the shelf, sold and
-  thrown out. Each week's whole order is delivered, and nothing is sold from an empty shelf. That
-  goods spoil on time, and that the oldest go first, is only tested.
-- **Substitutes.** For a meal that it cooks, a household buys each first choice that's on the shelf
-  at its turn. Otherwise it buys one of the recipe's substitutes that it accepts, if any is there.
-  That it picks the best of those is only tested.
-- **Abandoned meals.** A meal is abandoned exactly when an essential ingredient is missing, along
-  with every substitute that the household accepts. Nothing is bought for it, and the shop's record
-  names just those ingredients. Every sale belongs to a meal that was cooked.
-- **The shop's record.** Each household that comes shops once for each meal that it had in mind,
-  and the outcome is recorded under that week, household and meal. No other meal is recorded, and
-  earlier weeks are never rewritten. Whether a household comes goes by its goodwill toward the shop
-  as the week begins. How goodwill rises and falls, and the totals of visits and of meals that went
-  to the supermarket, are only tested.
-- **The neighborhood.** Nothing that you do changes it, or the meals that people have in mind each
-  week. That it's made from your seed, and what it likes, is only tested.
-- **The shelf.** No more than 96 inches are shared out, and no order or level is larger than its
-  shelf holds. After a delivery and at a week's end, no good has more on the shelf than fits. A new
-  share, order or level is applied to the goods that it names and no others, and an order or a level
-  is refused only if it won't fit. How much fits on a share, and that shares which fit are accepted,
-  is only tested.
-- **Orders and levels that come back.** Shrinking a shelf cuts its fixed order or level to fit.
-  Moving shelf space around and putting it all back leaves the game as it was, if there's no `open`,
-  `order` or `keep` in between. Opening makes a cut final, and changes no share, fixed order or
-  level. Only `order` and `keep` change whether a good is kept.
-- **Kept goods.** Once the van has been, a kept good has at least its level on the shelf. If the van
-  brought any, it has exactly its level, and none was pushed out. If not, only what no longer fits
-  is cleared away. A week counts as sold out, once, exactly when there was some after the van and
-  customers bought it all. Which weeks the table of kept goods adds up is only tested.
-- **The cooking show.** An `open` has word of it exactly when it was on in one of the weeks just
-  opened, and word that it's still on exactly when it was on in the last. Which weeks it's on, and
-  that the report names its dish only once it has begun, are only tested.
-- **Commands.** One that's refused changes nothing. Only `open` changes the shop, so a chat can't
-  affect what anyone buys. `open` runs the weeks that you ask for, up to the year's end, and
-  delivers your orders, working out a kept good's afresh each week. A long `open` leaves the shop
-  exactly as single ones would.
-- **Chat.** Each story holds all that the shop recorded of one household's visit last week, and
-  nothing else. When you may chat, whom you hear from, and their remarks on where they usually shop
-  are only tested.
-- **The tally behind the notes and the report.** Each want is counted under what became of it, and
-  each sale once, as a first choice or a substitute. Over the shop's whole record, those sales equal
-  the items sold. That the right meals are tallied, and adding the counts up as "Came in for", are
-  only tested.
-- **Quitting.** `quit` changes nothing in the shop, your orders or your notes. A report is made from
-  the shop as it stands, beside just as many weeks of Aunt Vera's plan. So a share, an order or a
-  level that you've typed since you last opened makes no difference to it. The step that quits draws
-  up a report exactly when the shop has opened for at least a week. That `quit` takes that step and
-  ends the game, that week 52 ends with a report, and that you start on that same plan of Aunt
-  Vera's are only tested.
-- **Listening.** The report ends with "you listen." only if you've paid wages. You start having paid
-  none, and only an accepted chat adds any. Which closing line you earn is otherwise only tested.
-- **The most abandoned meals.** If any meal was abandoned, at least one is picked as the most often
-  abandoned, and otherwise none is. Each that's picked was abandoned exactly as often as the count
-  says, and every other meal less often. That they're picked from the shop's whole record, and each
-  named once in the order of `recipes`, is only tested.
+**The stock**
+- For each good, the items delivered always equal those on the shelf, sold and thrown out.
+- Each week's whole order is delivered, and nothing is sold from an empty shelf.
+- After a delivery and at a week's end, no good has more on the shelf than fits.
+- Once the van has been, a kept good has at least its level. If the van brought any, it has exactly
+  its level, and none was pushed out. Otherwise, only what no longer fits is cleared away.
+- A week counts as sold out, once, exactly when there was some after the van and it all sold.
+
+**The shelf and the orders**
+- No more than 96 inches are shared out, and no order or level is larger than its shelf holds.
+- An accepted share, order or level is applied to the goods that it names, and to no others. An
+  order or a level is refused exactly when it won't fit.
+- Shrinking a shelf cuts its fixed order or level to fit. Opening makes that cut final, and changes
+  no share, fixed order or level.
+- Moving shelf space around and putting it all back leaves your orders and levels as they were, if
+  there's no `open`, `order` or `keep` in between.
+- Only `order` and `keep` change whether a good is kept.
+
+**The customers**
+- Nothing that you do changes the neighborhood, or the meals that people have in mind.
+- Whether a household comes goes by its goodwill toward the shop as the week begins.
+- A household that comes shops once for each meal that it had in mind, and the shop records how each
+  went. No other meal is recorded, and the record is never rewritten.
+- For a meal that it cooks, a household buys each first choice that's on the shelf at its turn.
+  Otherwise it buys one of the recipe's substitutes that it accepts, if any is there.
+- A meal is abandoned exactly when an essential ingredient is missing, along with every substitute
+  that the household accepts. The record names just those ingredients.
+- Nothing is bought for an abandoned meal, and every sale belongs to a meal that was cooked.
+
+**The commands**
+- A refused command changes nothing. Only `open` changes the shop, so a chat can't affect a sale.
+- `open` runs the weeks that you ask for, up to the year's end, and works out a kept good's order
+  afresh for each. A long `open` leaves the shop exactly as single ones would.
+- An `open` picks up word of the cooking show exactly when it was on in a week just opened, and word
+  that it's still on exactly when it was on in the last.
+- Each story in a chat is made from all that was recorded of one visit last week, and no other meal.
+- `quit` changes nothing in the shop, your orders or your notes. The step that quits draws up a
+  report exactly when the shop has opened for at least a week.
+
+**The notes and the report**
+- When meals are tallied, each want is counted under what became of it, and each sale is counted
+  once. Over the shop's whole record, those sales equal the items sold.
+- A report is made from the shop as it stands, beside just as many weeks of Aunt Vera's plan. A
+  share, an order or a level that you've typed since you last opened makes no difference to it.
+- If any meal was abandoned, at least one is picked as the most often abandoned, and otherwise none
+  is. Each that's picked was abandoned exactly as often as the count says, and all others less
+  often.
+- The report ends with "you listen." only if you've paid wages. You start having paid none, and only
+  an accepted chat adds any.
+
+The proofs don't rule out a crash. Indexes, overflow, and that no week is opened after the year has
+ended are checked as the game runs, and a failure there would stop it.
 
 ## What's only tested
 
-- A slow model of the shop runs its own weeks, and has to agree on every outcome, every count and
-  each household's goodwill. That covers spoiling, the choice among substitutes, and forgiveness.
-- A slow model of the shelf, the orders and the levels has to agree with what `shelf` shows after
-  each command, and with what the van delivers.
-- The table of kept goods after a long `open` has to add up the tables of single ones. Exact
-  examples keep each figure under its own heading.
-- Every sentence that a customer says is checked against the shop's record, and chats reach early
-  and late customers alike.
-- The figures in the register, the notes and the report are worked out again from the shop's record.
-  Exact examples keep each under its own heading, and cover the money and the report's findings.
-- "Had you changed nothing" is compared with a second game in which nothing is changed. If you
-  change nothing and never chat, the two profits have to be equal, in whichever week you quit.
-- A quitter's report has to agree with `register` on sales and profit, apart from the wages, and
-  names the show's dish only if an `open` has spoken of the show.
-- The closing line has to match the share of meals that went as planned, and whether a chat was paid
-  for. Each word that follows a count in the report has to agree with it, as in "1 was sold".
-- Listening earns more than following the register.
-- Whatever is typed, the game goes on to its report or is quit.
+Nothing else is proved. The rest is tried on chosen examples and on randomly drawn games.
 
-## What's checked at run time
-
-Indexes, overflow, and that no week is opened after the year has ended. A failure there would stop
-the game. The proofs are about calls that return, so they don't rule one out.
+- **Reading and printing.** Whole games, written out word for word, check how a typed line is read
+  and how the replies and tables are printed. Whatever is typed, the game has to go on until `quit`
+  ends it, or until week 52 ends it with a report.
+- **The neighborhood.** Tests check that it's made from your seed, what its households like, and in
+  which weeks the cooking show is on.
+- **Spoiling, choosing and goodwill.** A slow model of the shop has to agree that goods spoil on
+  time, that the oldest go first and that the best substitute is picked. It also has to agree on how
+  goodwill rises and falls, and on the totals of visits and of meals that went to the supermarket.
+- **What fits on the shelf.** A slow model of the shelf has to agree on how much a share holds,
+  which shares are accepted, what `shelf` shows and that the van brings just that.
+- **The table of kept goods.** After a long `open`, it has to add up the tables of single ones.
+- **Chats.** Tests check when you may chat and whom you hear from. Every sentence that a customer
+  says, including where they usually shop, is checked against the shop's record.
+- **The figures and the money.** The figures in the register, the notes and the report, including
+  "Came in for", are worked out again from the shop's record. Exact examples cover the money.
+- **The two profits.** A quitter's report has to agree with `register`, apart from the wages. "Had
+  you changed nothing" has to match a second game in which nothing is changed, which also checks
+  that you start on Aunt Vera's plan.
+- **The report's sentences.** Tests check which goods were flattered and hidden, that the most
+  abandoned meals come from the whole record and are each named once and in order, and that the
+  show's dish is named only once it has begun. They also check which closing line you earn, and that
+  each word agrees with its count, as in "1 was sold".
+- **The point of the game.** A player who listens has to earn more than one who follows the
+  register.
