@@ -246,3 +246,20 @@ Nothing else is proved. The rest is tried on chosen examples and on randomly dra
   each word agrees with its count, as in "1 was sold".
 - **The point of the game.** A player who listens has to earn more than one who follows the
   register.
+
+## Working on the code
+
+`stet test` runs the tests, and `stet prove` checks the proofs. All of the code is in src/. Start
+with game.stet, which obeys each command, and shop.stet, which runs a week. The replies are worded
+in the files whose names end in `_view`, and in register, chat, report and findings.
+
+A test goes beside the module whose rule it checks, even if it plays a whole game, so a test of
+chat.stet belongs in chat.tests. Four files of tests have no module of their own.
+
+- transcripts.tests has games written out word for word, and replays the short game above.
+- shelf_model.tests has the slow model of the shelf. The shop's own slow model is in shop.tests.
+- balance.tests sets a player who listens against one who follows the register.
+- helpers.tests has the helpers that several files share.
+
+Slow models, spec functions and answers that a test works out for itself repeat the rules on
+purpose. Don't merge them with the code that they check, or one slip would change both.
