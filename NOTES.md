@@ -68,7 +68,6 @@
 ### Money and the report
 - Profit is takings, less the cost of what was sold or thrown out, less $90 a week in rent. Wages
   for chats come off only in the report. You can't go bankrupt.
-- Every game starts on Aunt Vera's fixed orders, and "Had you changed nothing" uses them.
 - "Came in for" counts every first choice of every meal that was shopped for here, even an
   abandoned one. Meals that went to the supermarket are only counted as a total.
 - A quitter's report follows `quit`'s own line and a blank one. Its heading ends ", after 40 weeks"
